@@ -1,0 +1,28 @@
+// A phrase, and when each of its letters is in the air.
+//
+// Each letter has a place, counted from 0, and so has the gap after each word. A whisper is timed
+// in beats, and the letter at place n leaves the speaker's mouth on beat n.
+
+pub type Phrase = List<Text>
+
+// How many beats a letter stays in the air, which is also the most that are in flight at once.
+pub type Pace = Int where 1 <= it <= 3
+
+pub fn parse(text: Str) -> Phrase { text.words().list().map(word => Text(word)) }
+
+pub fn spell(phrase: [Text]) -> Text { phrase.join(" ") }
+
+// The place of the first letter of a word.
+pub fn start_of(phrase: [Text], word: Int) -> Int {
+  phrase[..word].sum(earlier => earlier.size + 1)
+}
+
+pub fn is_in_flight(place: Int, beat: Int, pace: Pace) -> Bool {
+  // It has left the mouth, and hasn't yet reached the ear.
+  claim result == (place <= beat and not (place + pace <= beat))
+
+  0 <= beat - place < pace
+}
+
+// The beats from the first letter's leaving to the last one's landing.
+pub fn beat_count(phrase: [Text], pace: Pace) -> Int { spell(phrase).size + pace - 1 }
