@@ -1,0 +1,40 @@
+import ./phrase { parse, spell }
+
+fn seat_party() -> Party {
+  Party { opening: parse("do have a seat"), guests: [:chef, :colonel, :farmer] }
+}
+
+test "the shortest route lets a guest pass if they're no help" {
+  expect shortest(seat_party(), [], parse("do have a goat")) == [none, 11, 10]
+}
+
+test "a route goes on from the turns that are done, or there's none" {
+  goat = parse("do have a goat")
+  expect shortest(seat_party(), [some(0)], goat) == [0, 11, 10]
+  expect shortest(seat_party(), [none, none], goat) is none
+  expect shortest(seat_party(), [], parse("do have a lion")) is none
+}
+
+test "the search agrees with trying every pair of coughs" {
+  party = Party { opening: parse("the bus is late"), guests: [:soprano, each(:sailor, :judge)] }
+  var fewest = Map<Phrase, Int>()
+  for first in -1..15 {
+    for second in -1..17 {
+      coughs = [first, second].map(beat => if beat < 0 { none } else { some(beat) })
+      edit known = fewest.get_or_insert(party.relay(coughs), 2)
+      known = min(known, [first, second].count(beat => beat >= 0))
+    }
+  }
+
+  expect fewest.size > 10
+  for target, count in fewest {
+    route = shortest(party, [], target) else panic("no route to {spell(target)}")
+    expect party.relay(route) == target and cough_count(route) == count
+  }
+}
+
+test "the words in play include those that are always outranked" {
+  party = Party { opening: parse("the bell"), guests: [:banker] }
+  expect words_in_play(party) == [Set.of(parse("sell bill bull"))]
+  expect mishearings(party, 0, party.opening).keys().map(spell) == ["the sell", "the bill"]
+}
