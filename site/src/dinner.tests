@@ -1,0 +1,29 @@
+import random
+import ./hearing { Whisper }
+import ./phrase { beat_count, parse, spell }
+import ./season
+
+test "there's no dinner for a target that's out of reach" {
+  party = Party { opening: parse("take my coat"), guests: [:sailor] }
+  expect Dinner.aiming_at(party, parse("take my goat")) is none
+}
+
+test "a short card is made up with favorites, in their order" {
+  dinner = season.invitations[1].dinner()
+  expect spell(dinner.cards()[0]) == "boat sail mast ship port deck sea hold"
+}
+
+test "a guest's card is enough to tell what they'll say" {
+  dinner = season.invitations[each(0..12)].dinner()
+  (party, cards) = (dinner.party, dinner.cards())
+  var rng = random.new(7)
+  for _ in 0..60 {
+    var said = party.opening
+    for seat, guest in party.guests {
+      pace = party.pace_to(seat)
+      whisper = Whisper { said, pace, cough: rng.below(beat_count(said, pace)) }
+      said = whisper.retold_by(guest.interests())
+      expect whisper.retold_by(cards[seat]) == said
+    }
+  }
+}
