@@ -34,7 +34,7 @@ pub fn Dinner.par(self) -> Int { routes.cough_count(@solution) }
 // could fit a hole at this table, so a player needs nothing else to tell what a guest will say.
 pub fn Dinner.cards(self) -> List<List<Text>> {
   in_play = routes.words_in_play(@party)
-  List.filled_by(in_play.size, seat => card(@party.guests[seat].interests(), in_play[seat]))
+  List.filled_by(in_play.size, seat => card(@party.guests[seat].interests(), copy in_play[seat]))
 }
 
 fn card(interests: [Text], take shown: Set<Text>) -> List<Text> {

@@ -1,0 +1,88 @@
+// One go at a dinner: whose turn it is, and what's been coughed so far.
+import ./dinner { Dinner }
+import ./guests { Guest }
+import ./hearing { Whisper }
+import ./party { Coughs }
+import ./phrase { Phrase }
+import ./routes
+
+// `done` has an item for each guest who has passed the message on, and `cough` is the one that the
+// guest who's listening now has had.
+pub type Round {
+  pub readonly dinner: Dinner,
+  pub readonly done: Coughs = [],
+  pub readonly cough: Int? = none,
+}
+  claim @done.size <= @dinner.party.guests.size
+  // Nobody coughs at the host.
+  claim @cough is none or @done.size < @dinner.party.guests.size
+
+pub fn Round.new(take dinner: Dinner) -> Round { Round { dinner } }
+
+// The listener's seat. The host's is the one after the last guest's.
+pub fn Round.seat(self) -> Int { @done.size }
+
+// This is none once the message is on its way back to the host.
+pub fn Round.listener(self) -> Guest? { @dinner.party.guests.get(@seat()) }
+
+// Returns false if this guest has had their cough already, or if it's the host who's listening.
+pub fn Round.cough_on(edit self, beat: Int) -> Bool {
+  claim result == (old @cough is none and @done.size < @dinner.party.guests.size)
+  claim identical(self, if result { Round { ..old self, cough: beat } } else { old self })
+
+  if @cough is not none or @listener() is none { return false }
+  @cough = beat
+  true
+}
+
+pub fn Round.pass_on(edit self) {
+  claim if old @listener() is none {
+    identical(self, old self)
+  } else {
+    @done == old @done + [old @cough] and @cough is none
+  }
+
+  if @listener() is none { return }
+  @done.push(@cough.take())
+}
+
+// Winds the evening back to before the whisper reached `seat`. The coughs since then never
+// happened.
+pub fn Round.rewind_to(edit self, seat: Int) {
+  require 0 <= seat <= @done.size
+
+  claim @done == (old @done)[..seat] and @cough is none
+
+  @done.truncate(seat)
+  @cough = none
+}
+
+// The whisper that reached a seat, or that's reaching it now.
+pub fn Round.whisper_to(self, seat: Int) -> Whisper {
+  require 0 <= seat <= @done.size
+
+  cough = if seat < @done.size { @done[seat] } else { @cough }
+  Whisper { said: @dinner.party.relay(@done[..seat]), pace: @dinner.party.pace_to(seat), cough }
+}
+
+pub fn Round.message(self) -> Phrase { @dinner.party.relay(@done) }
+
+pub fn Round.is_delivered(self) -> Bool {
+  // Whoever repeats the chain that the target came from wins.
+  claim if @done == @dinner.solution { result }
+
+  @listener() is none and @message() == @dinner.target
+}
+
+pub type Hint = cough_on(beat: Int) | let_pass | go_back(seat: Int)
+
+// What to do on this guest's turn, or else the latest turn from which the target is in reach.
+pub fn Round.hint(self) -> Hint {
+  for seat in reverse 0..=@seat() {
+    route = routes.shortest(@dinner.party, @done[..seat], @dinner.target) else continue
+    if seat < @seat() { return :go_back(seat) }
+    return if route.get(seat) is some(some(beat)) { :cough_on(beat) } else { :let_pass }
+  }
+
+  panic("a dinner can always be won from the start")
+}
