@@ -1,14 +1,19 @@
-import ./guests { Guest }
-import ./scene/costumes
-import ./scene/figure { Figure, Mood }
+import ./scene/diners { Diners }
+import ./scene/figure { Mood }
+import ./scene/room
+import ./season
 
 view Page() {
   <main>
     <h1>"A Well Timed Cough"</h1>
-    for i, guest in Guest.all key i {
-      <svg viewBox="-100 -130 200 270" width="200" role="img" aria-label={guest.title}>
-        <Figure costume={costumes.of(guest)} mood={Mood.all[i % Mood.all.size]}/>
-      </svg>
-    }
+    <svg viewBox="-600 0 1200 540" role="img" aria-label="The dinner table">
+      <room.Walls/>
+      <Diners
+        party={season.invitations[11].dinner().party}
+        moods={List.filled(7, Mood.calm)}
+        camera={0.0}
+      />
+      <room.Gloom/>
+    </svg>
   </main>
 }

@@ -1,3 +1,5 @@
 import test_tabs { css, open_tab }
 
-test "every guest is drawn" with test_tabs { expect open_tab("/").count(css(".figure")) == 11 }
+test "the host and her guests are at the table" with test_tabs {
+  expect open_tab("/").count(css(".diner")) == 7
+}
