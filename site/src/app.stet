@@ -1,19 +1,36 @@
-import ./scene/diners { Diners }
-import ./scene/figure { Mood }
-import ./scene/room
-import ./season
+// A game in which a butler coughs over a whisper, to change what gets back to the host.
+import ./controls { Controls }
+import ./phrase
+import ./play
+import ./scene/stage { Stage }
+
+// Space coughs wherever the focus is. Between whispers, it's left to a button that has the focus.
+fn press_space(event: KeyEvent) {
+  if play.phase != :whispering and not event.target_is_self { return }
+  event.prevent_default()
+  if not event.repeat { controls.press_main() }
+}
 
 view Page() {
-  <main>
-    <h1>"A Well Timed Cough"</h1>
-    <svg viewBox="-600 0 1200 540" role="img" aria-label="The dinner table">
-      <room.Walls/>
-      <Diners
-        party={season.invitations[11].dinner().party}
-        moods={List.filled(7, Mood.calm)}
-        camera={0.0}
-      />
-      <room.Gloom/>
-    </svg>
-  </main>
+  <div class="app dark" on.keydown.space={press_space(event)}>
+    <header>
+      <h1>"A Well Timed Cough"</h1>
+    </header>
+    <main>
+      <section class="table">
+        <Goal/>
+        <div class="scene"><Stage/></div>
+        <div class="deck"><Controls/></div>
+      </section>
+    </main>
+  </div>
+}
+
+view Goal() {
+  <p class="goal">
+    <span>"Lady Drone says " <q>{phrase.spell(play.party.opening)}</q></span>
+    <span>
+      "Have it come back as " <q class="target">{phrase.spell(play.round.dinner.target)}</q>
+    </span>
+  </p>
 }

@@ -1,0 +1,33 @@
+// Steps for page tests, which play by watching the page as a person would.
+import test_tabs { BrowserTab, becomes_true, css, open_tab }
+
+pub fn open(address: Str) -> BrowserTab {
+  tab = open_tab(address)
+  tab.set_frame_rate(20)
+  tab
+}
+
+pub fn in_flight(tab: BrowserTab) -> Text { tab.texts(css(".stage .letter")).join("") }
+
+pub fn wait_for_letters(tab: BrowserTab, letters: Str) {
+  expect becomes_true(20s, () => in_flight(tab) == letters)
+}
+
+pub fn wait_for(tab: BrowserTab, text: Str) { expect becomes_true(30s, () => tab.is_visible(text)) }
+
+// Starts a whisper, and coughs as soon as just these letters are in the air.
+pub fn cough_over(tab: BrowserTab, letters: Str) {
+  wait_for(tab, "Start the whisper")
+  tab.click("Start the whisper")
+  wait_for_letters(tab, letters)
+  tab.press("space")
+}
+
+pub fn let_pass(tab: BrowserTab) {
+  wait_for(tab, "Start the whisper")
+  tab.click("Let it pass")
+}
+
+pub fn wait_for_bubble(tab: BrowserTab, text: Str) {
+  expect becomes_true(30s, () => tab.texts(css(".bubble")) == [text])
+}

@@ -1,0 +1,130 @@
+// The dinner that's being played, and the clock that carries its whisper round the table.
+import ./phrase
+import ./round { Round }
+import ./season
+
+// Each guest's turn goes through the first four of these, though they only puzzle over a cough.
+pub type Phase = waiting | whispering | puzzling | decided | over
+
+const beats_a_second = 1.8
+const hurried_beats_a_second = 14.0
+
+// The speaker draws breath for this many beats, which is time to get ready for the first letter.
+const breath = 2.0
+
+pub var round = Round(season.invitations[0].dinner())
+pub var phase = Phase.waiting
+
+// The beats since the first letter left the speaker's mouth.
+pub var clock = -breath
+
+// The chair that the view is turned to, which follows the speaker's.
+pub var camera = 0.0
+
+var is_let_pass = false
+
+pub live party = @round.dinner.party
+pub live seat = @round.seat()
+pub live whisper = @round.whisper_to(@seat)
+pub live beat = @clock.floor().to_int() else panic("the clock is always a small number")
+pub live beat_count = phrase.beat_count(@whisper.said, @whisper.pace)
+
+// What the listener will pass on.
+pub live retold = if @round.listener() is some(guest) {
+  @whisper.retold_by(guest.interests())
+} else {
+  @whisper.said
+}
+
+pub live has_cough_left = @phase is :waiting | :whispering
+  and @round.listener() is not none
+  and @round.cough is none
+  and not @is_let_pass
+
+pub live can_cough = @has_cough_left and @phase == :whispering and @beat >= 0
+
+// Once there's nothing left to decide and any blots have landed, the rest of a whisper is hurried.
+live is_hurried = if @round.cough is some(cough) {
+  @beat >= cough + @whisper.pace
+} else {
+  not @has_cough_left
+}
+
+pub fn begin_whisper() {
+  if @phase == :waiting { @phase = :whispering }
+}
+
+pub fn cough() {
+  if @can_cough { _ = @round.cough_on(@beat) }
+}
+
+pub fn let_pass() {
+  if not @has_cough_left { return }
+  @is_let_pass = true
+  @phase = :whispering
+}
+
+pub fn rewind_to(turn: Int) {
+  @round.rewind_to(turn)
+  begin_turn()
+}
+
+// The last whisper goes to the host, and doesn't wait, since there's no cough to plan for it.
+fn begin_turn() {
+  @phase = if @round.listener() is none { :whispering } else { :waiting }
+  @clock = -breath
+  @is_let_pass = false
+}
+
+// A hidden tab gets no frames, so a long gap counts as a short one.
+fn next_frame_seconds(edit last_frame: F64) -> F64 {
+  now = await Window.next_frame()
+  min(now - replace(edit last_frame, now), 100.0) / 1000.0
+}
+
+task send_letters {
+  run while @phase == :whispering
+
+  var last_frame = await Window.next_frame()
+  while @beat < @beat_count {
+    seconds = await next_frame_seconds(edit last_frame)
+    @clock += seconds * (if @is_hurried { hurried_beats_a_second } else { beats_a_second })
+  }
+
+  @phase = if @round.listener() is none {
+    :over
+  } else if @round.cough is none {
+    :decided
+  } else {
+    :puzzling
+  }
+}
+
+task puzzle {
+  run while @phase == :puzzling
+
+  await sleep(900ms)
+  @phase = :decided
+}
+
+task pass_on {
+  run while @phase == :decided
+
+  await sleep(if @round.cough is none { 700ms } else { 2s })
+  @round.pass_on()
+  begin_turn()
+}
+
+task swing_camera {
+  restart on @seat
+
+  (from, to) = (@camera, F64(@seat))
+  var progress = if Window.matches_media("(prefers-reduced-motion: reduce)") { 1.0 } else { 0.0 }
+  var last_frame = await Window.next_frame()
+  while progress < 1.0 {
+    @camera = from + (to - from) * progress * progress * (3.0 - 2.0 * progress)
+    progress += await next_frame_seconds(edit last_frame)
+  }
+
+  @camera = to
+}
