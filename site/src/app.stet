@@ -1,7 +1,9 @@
 // A game in which a butler coughs over a whisper, to change what gets back to the host.
 import ./controls { Controls }
+import ./narration { Narration }
 import ./phrase
 import ./play
+import ./ribbon { Ribbon }
 import ./scene/stage { Stage }
 
 // Space coughs wherever the focus is. Between whispers, it's left to a button that has the focus.
@@ -20,7 +22,7 @@ view Page() {
       <section class="table">
         <Goal/>
         <div class="scene"><Stage/></div>
-        <div class="deck"><Controls/></div>
+        <div class="deck"><Ribbon/><Narration/><Controls/></div>
       </section>
     </main>
   </div>

@@ -1,7 +1,9 @@
 // The dinner that's being played, and the clock that carries its whisper round the table.
+import ./people
 import ./phrase
 import ./round { Round }
 import ./season
+import ./tiles
 
 // Each guest's turn goes through the first four of these, though they only puzzle over a cough.
 pub type Phase = waiting | whispering | puzzling | decided | over
@@ -25,6 +27,8 @@ var is_let_pass = false
 
 pub live party = @round.dinner.party
 pub live seat = @round.seat()
+pub live speaker = people.in_chair(@party, @seat)
+pub live listener = people.in_chair(@party, @seat + 1)
 pub live whisper = @round.whisper_to(@seat)
 pub live beat = @clock.floor().to_int() else panic("the clock is always a small number")
 pub live beat_count = phrase.beat_count(@whisper.said, @whisper.pace)
@@ -35,6 +39,8 @@ pub live retold = if @round.listener() is some(guest) {
 } else {
   @whisper.said
 }
+
+pub live holes = tiles.holes(@whisper, @retold)
 
 pub live has_cough_left = @phase is :waiting | :whispering
   and @round.listener() is not none

@@ -18,6 +18,8 @@ pub fn of(whisper: Whisper) -> List<List<Tile>> {
   })
 }
 
+pub fn plain(said: phrase.Phrase) -> List<List<Tile>> { of(Whisper { said, pace: 1 }) }
+
 pub fn Tile.progress(self, beat: Int, pace: phrase.Pace) -> Progress {
   if phrase.is_in_flight(@place, beat, pace) {
     :flying
@@ -32,6 +34,8 @@ pub fn Tile.face(self) -> Text {
   if @is_blotted { "?" } else { "{@letter}" }
 }
 
+pub fn spell(word: [Tile]) -> Text { word.map(tile => tile.face()).join("") }
+
 // A word that a cough made a hole in, such as "?oat", and what the listener took it for.
 pub data Hole { said: Text, heard: Text, guess: Text }
 
@@ -39,8 +43,7 @@ pub fn holes(whisper: Whisper, retold: [Text]) -> List<Hole> {
   var found = List<Hole>()
   for word, tiles in of(whisper) {
     if not tiles.any(tile => tile.is_blotted) { continue }
-    heard = tiles.map(tile => tile.face()).join("")
-    found.push(Hole { said: whisper.said[word], heard, guess: retold[word] })
+    found.push(Hole { said: whisper.said[word], heard: spell(tiles), guess: retold[word] })
   }
 
   found

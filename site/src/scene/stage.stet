@@ -9,7 +9,6 @@ import ./figure { Figure, Mood }
 import ./layout
 import ./room
 
-live holes = tiles.holes(play.whisper, play.retold)
 live is_coughing = play.phase == :whispering and play.round.cough is not none
 live moods = List.filled_by(people.chair_count(play.party), chair => mood_in(chair))
 
@@ -31,15 +30,12 @@ fn mood_in(chair: Int) -> Mood {
 }
 
 pub view Stage() {
-  live speaker = people.in_chair(play.party, play.seat)
-  live listener = people.in_chair(play.party, play.seat + 1)
-
   <svg
     class="stage"
     viewBox="-900 0 1800 540"
     preserveAspectRatio="xMidYMid slice"
     role="img"
-    aria-label="The butler stands between {@speaker.title()} and {@listener.title()}"
+    aria-label="The butler stands between {play.speaker.title()} and {play.listener.title()}"
   >
     <room.Walls/>
     <g transform="translate(0 118) scale(0.92)">
@@ -51,8 +47,8 @@ pub view Stage() {
     match play.phase {
       :waiting => {}
       :whispering => <Flight/>
-      :puzzling => <Bubble text={@holes.map(hole => hole.heard).join(" ")}/>
-      :decided => <Bubble text={@holes.map(hole => hole.guess).join(" ")}/>
+      :puzzling => <Bubble text={play.holes.map(hole => hole.heard).join(" ")}/>
+      :decided => <Bubble text={play.holes.map(hole => hole.guess).join(" ")}/>
       :over => <Bubble
         text={phrase.spell(play.retold) + (if play.round.is_delivered() { "!" } else { "?" })}
       />

@@ -1,0 +1,41 @@
+// The message spelled out in tiles, with the target's letters under those that are still wrong.
+import ./play
+import ./tiles { Tile }
+
+live shown = match play.phase {
+  :decided | :over => tiles.plain(play.retold)
+  else => tiles.of(play.whisper)
+}
+
+live target = tiles.plain(play.round.dinner.target)
+
+pub view Ribbon() {
+  live label = @shown.map(word => tiles.spell(word)).join(" ")
+
+  <div class="ribbon" role="img" aria-label="The message: {@label}" style.--places={@label.size}>
+    for w, word in @shown key w {
+      <span class="word">
+        for i, tile in word { <Slot tile={tile} wanted={@target[w][i].letter}/> }
+      </span>
+    }
+  </div>
+}
+
+view Slot(tile: Tile, wanted: Char) {
+  live progress = if play.phase == :whispering {
+    tile.progress(play.beat, play.whisper.pace)
+  } else {
+    tiles.Progress.unsaid
+  }
+
+  <span class="slot">
+    <span
+      class="tile {@progress.name}"
+      class.blotted={tile.is_blotted}
+      class.filled={play.phase == :decided and play.whisper.is_blotted(tile.place)}
+    >
+      {tile.face()}
+    </span>
+    if wanted != tile.letter { <span class="wanted">"{wanted}"</span> }
+  </span>
+}
