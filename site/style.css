@@ -19,4 +19,17 @@
   --leaf: #2c6e4b;
 }
 
-:root, body { background: var(--night); color: var(--paper) }
+/* These are the names by which Stet's look knows the same colors. */
+:root {
+  --background: var(--night);
+  --foreground: var(--paper);
+  --card: var(--panel);
+  --popover: var(--panel);
+  --secondary: #2b4842;
+  --accent: #2b4842;
+  --muted: #2b4842;
+  --muted-foreground: var(--faded);
+  --border: var(--rule);
+}
+
+p { margin: 0 }

@@ -39,6 +39,9 @@ main { display: grid; grid-template: minmax(0, 1fr) / minmax(0, 1fr) clamp(19rem
 .goal .target { color: var(--gold); font-weight: 700 }
 .deck { container-type: inline-size; display: grid; gap: 0.5rem; align-content: center; min-height: 14rem; padding: 0.9rem }
 
+aside { display: flex; flex-direction: column; gap: 0.5rem; overflow-y: auto; scrollbar-width: thin }
+aside :global(h2) { font-size: 1.3rem; letter-spacing: 0 }
+
 @media (width < 56rem) {
   .app { height: auto; max-height: none; padding: 0.5rem }
   h1 { font-size: 1.3rem }

@@ -1,4 +1,5 @@
 // A game in which a butler coughs over a whisper, to change what gets back to the host.
+import ./cards { Cards }
 import ./controls { Controls }
 import ./narration { Narration }
 import ./phrase
@@ -24,6 +25,7 @@ view Page() {
         <div class="scene"><Stage/></div>
         <div class="deck"><Ribbon/><Narration/><Controls/></div>
       </section>
+      <aside><Cards/></aside>
     </main>
   </div>
 }

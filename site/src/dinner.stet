@@ -4,7 +4,7 @@ import ./phrase { Phrase }
 import ./routes
 
 // A place card is made up to this many words with the guest's favorites.
-const shortest_card = 8
+const shortest_card = 7
 
 // Every target comes from a chain of coughs that works at that table.
 pub type Dinner {

@@ -10,7 +10,7 @@ test "there's no dinner for a target that's out of reach" {
 
 test "a short card is made up with favorites, in their order" {
   dinner = season.invitations[1].dinner()
-  expect spell(dinner.cards()[0]) == "boat sail mast ship port deck sea hold"
+  expect spell(dinner.cards()[0]) == "boat sail mast ship port sea hold"
 }
 
 test "a guest's card is enough to tell what they'll say" {

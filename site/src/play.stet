@@ -1,8 +1,9 @@
 // The dinner that's being played, and the clock that carries its whisper round the table.
+import router
+import ./occasion { Occasion }
 import ./people
 import ./phrase
 import ./round { Round }
-import ./season
 import ./tiles
 
 // Each guest's turn goes through the first four of these, though they only puzzle over a cough.
@@ -14,7 +15,11 @@ const hurried_beats_a_second = 14.0
 // The speaker draws breath for this many beats, which is time to get ready for the first letter.
 const breath = 2.0
 
-pub var round = Round(season.invitations[0].dinner())
+live asked_for = occasion.parse(router.query("dinner") else "") else Occasion.in_season(1)
+
+pub var occasion = @asked_for
+pub var round = Round(@occasion.dinner())
+pub var cards = @round.dinner.cards()
 pub var phase = Phase.waiting
 
 // The beats since the first letter left the speaker's mouth.
@@ -54,6 +59,17 @@ live is_hurried = if @round.cough is some(cough) {
   @beat >= cough + @whisper.pace
 } else {
   not @has_cough_left
+}
+
+task follow_address {
+  restart on @asked_for
+
+  if @asked_for == @occasion { return }
+  @occasion = @asked_for
+  @round = Round(@occasion.dinner())
+  @cards = @round.dinner.cards()
+  @camera = 0.0
+  begin_turn()
 }
 
 pub fn begin_whisper() {

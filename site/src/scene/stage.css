@@ -1,6 +1,7 @@
 .stage { display: block; width: 100%; height: 100%; user-select: none }
 text { fill: var(--ink); font-weight: 700; text-anchor: middle; text-transform: uppercase }
 
+.you { fill: var(--paper); font-size: 22px; letter-spacing: 0.15em }
 .letter { fill: var(--gold); font-size: 38px }
 .letter rect, .letter path { stroke: #fff3cf; stroke-width: 3 }
 .letter.blotted { fill: var(--claret) }

@@ -40,6 +40,7 @@ pub view Stage() {
     <room.Walls/>
     <g transform="translate(0 118) scale(0.92)">
       <Figure costume={costumes.butler} mood={if @is_coughing { :coughing } else { :listening }}/>
+      if play.phase == :waiting and play.seat == 0 { <text class="you" y="-72">"You"</text> }
     </g>
     <Diners party={play.party} moods={@moods} camera={play.camera}/>
     <room.Gloom/>

@@ -1,0 +1,76 @@
+// The guests' place cards, from which the player plans the coughs.
+import ./guests { Guest }
+import ./hearing
+import ./narration
+import ./play
+import ./scene/costumes
+import ./scene/figure { Cameo }
+
+type Standing = idle | outranked | chosen
+
+pub view Cards() {
+  task follow_whisper {
+    restart on play.seat
+
+    // On a narrow screen the cards are below the picture, which mustn't be scrolled away.
+    await next_draw()
+    if Window.matches_media("(min-width: 56rem)") { Window.scroll_into_view("current-card") }
+  }
+
+  <h2>{play.occasion.title()}</h2>
+  <p class="advice">{play.occasion.advice()}</p>
+  <ol class="cards" aria-label="Place cards">
+    for seat, guest in play.party.guests key seat { <Card seat={seat} guest={guest}/> }
+  </ol>
+  <p class="advice">
+    <small>
+      "A card lists every word that could come up tonight, favorites first. The target's words are in bold."
+    </small>
+  </p>
+}
+
+// The words that fitted a hole on this guest's turn, once they've made up their mind.
+fn standings(seat: Int) -> Map<Text, Standing> {
+  var found = Map<Text, Standing>()
+  if seat > play.seat or (seat == play.seat and play.phase != :decided) { return found }
+  whisper = play.round.whisper_to(seat)
+  for w in 0..whisper.said.size {
+    heard = whisper.heard(w)
+    if not hearing.has_hole(heard) { continue }
+    for rank, word in play.cards[seat].filter(word => hearing.fits(word, heard)) {
+      if rank == 0 {
+        found[word] = :chosen
+      } else if not found.has(word) {
+        found[word] = :outranked
+      }
+    }
+  }
+
+  found
+}
+
+view Card(seat: Int, guest: Guest) {
+  live fitted = standings(seat)
+  live is_current = seat == play.seat
+
+  <li
+    class="place-card"
+    class.past={seat < play.seat}
+    id={if @is_current { "current-card" }}
+    aria-current={if @is_current { "step" }}
+  >
+    <Cameo costume={costumes.of(guest)}/>
+    <div>
+      <header>
+        <h3>{guest.title}</h3>
+        <small>"hears {narration.pace_words(play.party.pace_to(seat))}"</small>
+      </header>
+      <ol class="words">
+        for word in play.cards[seat] {
+          standing = @fitted.get(word) else Standing.idle
+          <li class={standing.name} class.in-target={play.round.dinner.target.has(word)}>{word}</li>
+        }
+      </ol>
+    </div>
+  </li>
+}
