@@ -1,7 +1,9 @@
 // A game in which a butler coughs over a whisper, to change what gets back to the host.
 import ./cards { Cards }
+import ./chain { Chain }
 import ./controls { Controls }
 import ./narration { Narration }
+import ./outcome { Outcome }
 import ./phrase
 import ./play
 import ./ribbon { Ribbon }
@@ -23,9 +25,13 @@ view Page() {
       <section class="table">
         <Goal/>
         <div class="scene"><Stage/></div>
-        <div class="deck"><Ribbon/><Narration/><Controls/></div>
+        <div class="deck">
+          if play.phase == :over { <Outcome/> } else { <Ribbon/><Narration/><Controls/> }
+        </div>
       </section>
-      <aside><Cards/></aside>
+      <aside>
+        if play.phase == :over { <Chain/> } else { <Cards/> }
+      </aside>
     </main>
   </div>
 }

@@ -28,3 +28,21 @@ pub fn Occasion.advice(self) -> Text {
     :in_season(number) => invitation(number).advice
   }
 }
+
+pub fn Occasion.aftermath(self) -> Text {
+  match self {
+    :in_season(number) => invitation(number).aftermath
+  }
+}
+
+pub fn Occasion.address(self) -> Href {
+  match self {
+    :in_season(number) => "?dinner={number}"
+  }
+}
+
+pub fn Occasion.next(self) -> Occasion {
+  match self {
+    :in_season(number) => :in_season(DinnerNumber.of(number + 1) else 1)
+  }
+}

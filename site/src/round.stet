@@ -19,6 +19,13 @@ pub type Round {
 
 pub fn Round.new(take dinner: Dinner) -> Round { Round { dinner } }
 
+pub fn Round.solved(take dinner: Dinner) -> Round {
+  claim result.is_delivered()
+
+  done = copy dinner.solution
+  Round { dinner, done }
+}
+
 // The listener's seat. The host's is the one after the last guest's.
 pub fn Round.seat(self) -> Int { @done.size }
 
@@ -72,6 +79,10 @@ pub fn Round.is_delivered(self) -> Bool {
   claim if @done == @dinner.solution { result }
 
   @listener() is none and @message() == @dinner.target
+}
+
+pub fn Round.is_in_par(self) -> Bool {
+  @is_delivered() and routes.cough_count(@done) <= @dinner.par()
 }
 
 pub type Hint = cough_on(beat: Int) | let_pass | go_back(seat: Int)

@@ -1,0 +1,7 @@
+.outcome, .verdict { display: grid; gap: 0.5rem; justify-items: center; text-align: center }
+.verdict { outline: none }
+h2 { color: var(--gold); font-size: 1.7rem; font-style: italic; letter-spacing: 0 }
+.aftermath { font-size: 1.1rem }
+.tally { color: var(--faded) }
+.choices { display: flex; gap: 0.5rem; margin-top: 0.3rem }
+.choices button { height: 2.6rem; padding-inline: 1.2rem }
