@@ -1,4 +1,5 @@
 // A game in which a butler coughs over a whisper, to change what gets back to the host.
+import widgets/shortcuts
 import ./cards { Cards }
 import ./chain { Chain }
 import ./controls { Controls }
@@ -17,7 +18,15 @@ fn press_space(event: KeyEvent) {
 }
 
 view Page() {
-  <div class="app dark" on.keydown.space={press_space(event)}>
+  var listener = shortcuts.Listener()
+
+  <div
+    class="app dark"
+    on.keydown.space={press_space(event)}
+    on.keydown={
+      if @listener.press(event, controls.commands) is some(command) { controls.run(command) }
+    }
+  >
     <header>
       <h1>"A Well Timed Cough"</h1>
     </header>

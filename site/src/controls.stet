@@ -1,5 +1,26 @@
-// The buttons that play a turn.
+// The buttons and keys that play a turn.
+import widgets/shortcuts
 import ./play
+
+pub table Command | label: Str    | keys: Str {
+  let_pass        | "Let it pass" | "p"
+  go_back         | "Go back"     | "b"
+  hint            | "Hint"        | "h"
+}
+
+pub const commands: List<shortcuts.Command<Command>> =
+  Command.all.map(id => shortcuts.Command { id, label: id.label, keys: id.keys })
+
+pub fn run(command: Command) {
+  if play.phase == :over { return }
+  match command {
+    :let_pass => play.let_pass()
+    :go_back => play.go_back()
+    :hint => play.ask_for_hint()
+  }
+
+  refocus()
+}
 
 // This starts the whisper, and after that it coughs.
 pub fn press_main() {
@@ -25,14 +46,12 @@ pub view Controls() {
     >
       if @is_waiting { "Start the whisper" } else { "Cough!" }
     </button>
-    <button
-      disabled={not play.has_cough_left}
-      on.click={
-        play.let_pass()
-        refocus()
-      }
-    >
-      "Let it pass"
-    </button>
+    <Step command={:let_pass} is_allowed={play.has_cough_left}/>
+    <Step command={:go_back} is_allowed={play.can_go_back}/>
+    <Step command={:hint} is_allowed={play.has_cough_left}/>
   </div>
+}
+
+view Step(command: Command, is_allowed: Bool) {
+  <button disabled={not is_allowed} on.click={run(command)}>{command.label}</button>
 }

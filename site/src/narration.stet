@@ -1,6 +1,8 @@
 // A line that says what's going on, and why a cough did what it did.
 import ./guests { Guest }
+import ./hearing { Whisper }
 import ./play
+import ./round { Hint }
 import ./tiles { Hole }
 
 table exclamation(guest: Guest) -> Str {
@@ -39,9 +41,22 @@ fn verdict(guest: Guest) -> Text {
   if play.retold == play.whisper.said { reasons } else { "{reasons} “{exclamation(guest)}”" }
 }
 
+fn advise(hint: Hint, guest: Guest) -> Text {
+  match hint {
+    :cough_on(beat) => {
+      planned = Whisper { ..play.whisper, cough: beat }
+      holes = tiles.holes(planned, planned.retold_by(guest.interests()))
+      "Cough so that {guest.title} hears “{holes.map(hole => hole.heard).join(" ")}”."
+    }
+    :let_pass => "You don't need {guest.title}. Let it pass."
+    :go_back(seat) => "The target is out of reach now. Go back to {play.party.guests[seat].title}."
+  }
+}
+
 fn line() -> Text {
   speaker = play.speaker.title()
   guest = play.round.listener() else return "{speaker} returns the message to Lady Drone…"
+  if play.has_cough_left and play.hint is some(hint) { return advise(hint, guest) }
   match play.phase {
     :waiting => "{speaker} is about to whisper to {guest.title}, {pace_words(play.whisper.pace)}."
     :whispering => "{speaker} whispers to {guest.title}…"

@@ -3,7 +3,7 @@ import router
 import ./occasion { Occasion }
 import ./people
 import ./phrase
-import ./round { Round }
+import ./round { Hint, Round }
 import ./tiles
 
 // Each guest's turn goes through the first four of these, though they only puzzle over a cough.
@@ -27,6 +27,8 @@ pub var clock = -breath
 
 // The chair that the view is turned to, which follows the speaker's.
 pub var camera = 0.0
+
+pub var hint: Hint? = none
 
 var is_let_pass = false
 
@@ -86,6 +88,19 @@ pub fn let_pass() {
   @phase = :whispering
 }
 
+pub fn ask_for_hint() {
+  if @has_cough_left { @hint = @round.hint() }
+}
+
+pub live can_go_back = @phase != :waiting or @seat > 0
+
+// Starts this guest's turn again, or the one before if this one hasn't begun.
+pub fn go_back() {
+  if not @can_go_back { return }
+  is_under_way = @phase != :waiting and @round.listener() is not none
+  rewind_to(if is_under_way { @seat } else { @seat - 1 })
+}
+
 pub fn rewind_to(turn: Int) {
   @round.rewind_to(turn)
   begin_turn()
@@ -96,6 +111,7 @@ fn begin_turn() {
   @phase = if @round.listener() is none { :whispering } else { :waiting }
   @clock = -breath
   @is_let_pass = false
+  @hint = none
 }
 
 // A hidden tab gets no frames, so a long gap counts as a short one.

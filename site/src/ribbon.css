@@ -25,6 +25,7 @@
 .flying { background: var(--gold); translate: 0 -0.3em }
 .blotted { background: #c23a40; color: white }
 .filled { background: #ffd9cf; color: var(--claret) }
+.hinted { outline: 3px solid #ff8a7a; outline-offset: -1px }
 .wanted { align-self: end; color: var(--gold); font-size: 0.85em; line-height: 1 }
 
 @media (prefers-reduced-motion: no-preference) {

@@ -1,4 +1,5 @@
 // The message spelled out in tiles, with the target's letters under those that are still wrong.
+import ./phrase
 import ./play
 import ./tiles { Tile }
 
@@ -21,6 +22,12 @@ pub view Ribbon() {
   </div>
 }
 
+fn is_hinted(tile: Tile) -> Bool {
+  play.has_cough_left
+    and play.hint is some(:cough_on(beat))
+    and phrase.is_in_flight(tile.place, beat, play.whisper.pace)
+}
+
 view Slot(tile: Tile, wanted: Char) {
   live progress = if play.phase == :whispering {
     tile.progress(play.beat, play.whisper.pace)
@@ -32,6 +39,7 @@ view Slot(tile: Tile, wanted: Char) {
     <span
       class="tile {@progress.name}"
       class.blotted={tile.is_blotted}
+      class.hinted={is_hinted(tile)}
       class.filled={play.phase == :decided and play.whisper.is_blotted(tile.place)}
     >
       {tile.face()}
