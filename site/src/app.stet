@@ -1,5 +1,6 @@
 // A game in which a butler coughs over a whisper, to change what gets back to the host.
 import widgets/shortcuts
+import ./toolbar { Toolbar }
 import ./cards { Cards }
 import ./chain { Chain }
 import ./controls { Controls }
@@ -12,7 +13,7 @@ import ./scene/stage { Stage }
 
 // Space coughs wherever the focus is. Between whispers, it's left to a button that has the focus.
 fn press_space(event: KeyEvent) {
-  if play.phase != :whispering and not event.target_is_self { return }
+  if event.in_text_field or (play.phase != :whispering and not event.target_is_self) { return }
   event.prevent_default()
   if not event.repeat { controls.press_main() }
 }
@@ -20,15 +21,15 @@ fn press_space(event: KeyEvent) {
 view Page() {
   var listener = shortcuts.Listener()
 
-  <div
-    class="app dark"
-    on.keydown.space={press_space(event)}
-    on.keydown={
-      if @listener.press(event, controls.commands) is some(command) { controls.run(command) }
-    }
-  >
+  fn press_key(event: KeyEvent) {
+    if event.key == " " { press_space(event) }
+    if @listener.press(event, controls.commands) is some(command) { controls.run(command) }
+  }
+
+  <div class="app dark" on.keydown={press_key(event)}>
     <header>
       <h1>"A Well Timed Cough"</h1>
+      <Toolbar/>
     </header>
     <main>
       <section class="table">

@@ -52,3 +52,12 @@ test "there's no coughing over a whisper that's been let pass" {
   expect tab.count(css(".ahem")) == 0
   wait_for_bubble(tab, "take my coat?")
 }
+
+test "the space bar coughs as it goes down, whichever button has the focus" {
+  tab = open("/")
+  tab.click("Start the whisper")
+  tab.focus(each("Cough!", "Go back"))
+  wait_for_letters(tab, "t")
+  tab.key_down("space")
+  expect in_flight(tab) == "?"
+}

@@ -1,11 +1,15 @@
 // The buttons and keys that play a turn.
 import widgets/shortcuts
 import ./play
+import ./preferences
+import ./tiles
 
-pub table Command | label: Str    | keys: Str {
-  let_pass        | "Let it pass" | "p"
-  go_back         | "Go back"     | "b"
-  hint            | "Hint"        | "h"
+pub table Command | label: Str                       | keys: Str {
+  let_pass        | "Let it pass"                    | "p"
+  go_back         | "Go back"                        | "b"
+  hint            | "Hint"                           | "h"
+  earlier         | "Move the letters back, by hand" | "left"
+  later           | "Move the letters on, by hand"   | "right"
 }
 
 pub const commands: List<shortcuts.Command<Command>> =
@@ -17,6 +21,8 @@ pub fn run(command: Command) {
     :let_pass => play.let_pass()
     :go_back => play.go_back()
     :hint => play.ask_for_hint()
+    :earlier => play.move_by_hand(play.beat - 1)
+    :later => play.move_by_hand(play.beat + 1)
   }
 
   refocus()
@@ -33,6 +39,7 @@ pub fn refocus() { Window.focus("main-button") }
 pub view Controls() {
   live is_waiting = play.phase == :waiting
 
+  if preferences.tempo == :by_hand { <Scrubber/> }
   <div class="controls">
     // A cough can't wait for the click, which only comes when the button is let go. The button is
     // never truly disabled, since it would then lose the focus between turns.
@@ -50,6 +57,23 @@ pub view Controls() {
     <Step command={:go_back} is_allowed={play.can_go_back}/>
     <Step command={:hint} is_allowed={play.has_cough_left}/>
   </div>
+}
+
+view Scrubber() {
+  live flying = tiles.spell(tiles.in_flight(play.whisper, play.beat))
+
+  <input
+    type="range"
+    aria-label="Move the letters"
+    aria-valuetext="In the air: {if @flying.is_empty() { "nothing" } else { @flying }}"
+    min="0"
+    max={play.beat_count - 1}
+    value={play.beat.clamp(0, play.beat_count - 1)}
+    disabled={not play.has_cough_left}
+    on.input={play.move_by_hand(value)}
+    // The slider has its own use for the arrow keys, so they aren't taken as commands.
+    on.keydown={if event.key.starts_with("Arrow") { event.stop_propagation() }}
+  />
 }
 
 view Step(command: Command, is_allowed: Bool) {

@@ -3,13 +3,13 @@ import router
 import ./occasion { Occasion }
 import ./people
 import ./phrase
+import ./preferences
 import ./round { Hint, Round }
 import ./tiles
 
 // Each guest's turn goes through the first four of these, though they only puzzle over a cough.
 pub type Phase = waiting | whispering | puzzling | decided | over
 
-const beats_a_second = 1.8
 const hurried_beats_a_second = 14.0
 
 // The speaker draws breath for this many beats, which is time to get ready for the first letter.
@@ -54,6 +54,8 @@ pub live has_cough_left = @phase is :waiting | :whispering
   and @round.cough is none
   and not @is_let_pass
 
+live is_in_hand = preferences.tempo == :by_hand and @has_cough_left
+
 pub live can_cough = @has_cough_left and @phase == :whispering and @beat >= 0
 
 // Once there's nothing left to decide and any blots have landed, the rest of a whisper is hurried.
@@ -75,7 +77,15 @@ task follow_address {
 }
 
 pub fn begin_whisper() {
-  if @phase == :waiting { @phase = :whispering }
+  if @phase != :waiting { return }
+  @phase = :whispering
+  move_by_hand(0)
+}
+
+pub fn move_by_hand(to_beat: Int) {
+  if not @is_in_hand { return }
+  @phase = :whispering
+  @clock = F64(to_beat.clamp(0, @beat_count - 1)) + 0.5
 }
 
 pub fn cough() {
@@ -121,12 +131,13 @@ fn next_frame_seconds(edit last_frame: F64) -> F64 {
 }
 
 task send_letters {
-  run while @phase == :whispering
+  run while @phase == :whispering and not @is_in_hand
 
   var last_frame = await Window.next_frame()
   while @beat < @beat_count {
     seconds = await next_frame_seconds(edit last_frame)
-    @clock += seconds * (if @is_hurried { hurried_beats_a_second } else { beats_a_second })
+    @clock += seconds
+      * (if @is_hurried { hurried_beats_a_second } else { preferences.tempo.beats_a_second })
   }
 
   @phase = if @round.listener() is none {

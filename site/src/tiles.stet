@@ -30,6 +30,10 @@ pub fn Tile.progress(self, beat: Int, pace: phrase.Pace) -> Progress {
   }
 }
 
+pub fn in_flight(whisper: Whisper, beat: Int) -> List<Tile> {
+  of(whisper).flat_map(word => word.filter(tile => tile.progress(beat, whisper.pace) == :flying))
+}
+
 pub fn Tile.face(self) -> Text {
   if @is_blotted { "?" } else { "{@letter}" }
 }

@@ -58,9 +58,9 @@ pub view Stage() {
 }
 
 view Flight() {
-  live letters = tiles.of(play.whisper).flat_map(word => word)
+  live letters = tiles.in_flight(play.whisper, play.beat)
 
-  for tile in @letters if tile.progress(play.beat, play.whisper.pace) == :flying {
+  for tile in @letters {
     <FlyingLetter tile={tile} share={(play.clock - F64(tile.place)) / F64(play.whisper.pace)}/>
   }
 }

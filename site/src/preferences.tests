@@ -1,0 +1,37 @@
+import test_tabs { wait }
+import ./butler { in_flight, open, wait_for }
+
+with test_tabs
+
+test "a lively whisper is further along than a steady one, and the choice is remembered" {
+  (label, letter) = each(("Steady", "k"), ("Lively", "y"))
+  tab = open("/")
+  tab.type("Tempo", label)
+  tab.reload()
+  tab.click("Start the whisper")
+
+  // After the two beats of breath, that's 2.5 beats at the one tempo and 6.5 at the other.
+  wait(2500ms)
+  expect in_flight(tab) == letter
+}
+
+test "by hand, the letters wait for the slider or the arrow keys" {
+  tab = open("/")
+  tab.type("Tempo", "By hand")
+  tab.click("Start the whisper")
+  tab.press("left")
+  wait(20s)
+  expect in_flight(tab) == "t"
+  tab.press("right")
+  expect in_flight(tab) == "a"
+  tab.type("Move the letters", "8")
+  expect tab.attribute("Move the letters", "aria-valuetext") == "In the air: c"
+  tab.press("space")
+  wait_for(tab, "Delivered!")
+}
+
+test "the arrow keys do nothing at the other tempos" {
+  tab = open("/")
+  tab.press("right")
+  expect tab.is_visible("Start the whisper")
+}
