@@ -13,7 +13,7 @@ import ./scene/stage { Stage }
 
 // Space coughs wherever the focus is. Between whispers, it's left to a button that has the focus.
 fn press_space(event: KeyEvent) {
-  if event.in_text_field or (play.phase != :whispering and not event.target_is_self) { return }
+  if play.phase != :whispering and not event.target_is_self { return }
   event.prevent_default()
   if not event.repeat { controls.press_main() }
 }

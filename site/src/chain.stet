@@ -39,7 +39,12 @@ pub view Chain() {
     </Link>
   </ol>
   if not play.round.is_in_par() {
-    <button on.click={@shows_solution = not @shows_solution}>
+    <button
+      on.click={
+        @shows_solution = not @shows_solution
+        play.note_help()
+      }
+    >
       if @shows_solution { "Show my own chain" } else { "Show the shortest chain" }
     </button>
   }

@@ -34,7 +34,9 @@ pub fn press_main() {
 }
 
 // The space bar works the main button, so the others hand the focus back to that.
-pub fn refocus() { Window.focus("main-button") }
+pub fn refocus() {
+  if play.phase != :over { Window.focus("main-button") }
+}
 
 pub view Controls() {
   live is_waiting = play.phase == :waiting

@@ -1,13 +1,14 @@
 // How the dinner ended, and what to do next.
-import router
 import ./controls
 import ./phrase
 import ./play
+import ./progress { Stars }
 import ./routes
 
 pub view Outcome() {
   live is_delivered = play.round.is_delivered()
   live coughs = routes.cough_count(play.round.done).with_noun("cough", "coughs")
+  live help = if play.was_helped { "help" } else { "no help" }
 
   <div class="outcome">
     // The focus comes here, and not to a button, so that a stray Space can't skip the ending.
@@ -15,7 +16,10 @@ pub view Outcome() {
       if @is_delivered {
         <h2>"Delivered!"</h2>
         <p class="aftermath">{play.occasion.aftermath()}</p>
-        <p class="tally">"You used {@coughs}, and par is {play.round.dinner.par()}."</p>
+        <p class="tally">
+          <Stars count={play.stars}/>
+          <span>"{@coughs}, with {@help}. Par is {play.round.dinner.par()}."</span>
+        </p>
       } else {
         <h2>"Not quite"</h2>
         <p class="aftermath">
@@ -25,7 +29,13 @@ pub view Outcome() {
     </div>
     <div class="choices">
       if @is_delivered {
-        <button class="primary" on.click={router.push(play.occasion.next().address())}>
+        <button
+          class="primary"
+          on.click={
+            play.attend(play.occasion.next())
+            controls.refocus()
+          }
+        >
           "Next dinner"
         </button>
       }

@@ -4,6 +4,7 @@ import ./occasion { Occasion }
 import ./people
 import ./phrase
 import ./preferences
+import ./progress
 import ./round { Hint, Round }
 import ./tiles
 
@@ -15,7 +16,10 @@ const hurried_beats_a_second = 14.0
 // The speaker draws breath for this many beats, which is time to get ready for the first letter.
 const breath = 2.0
 
-live asked_for = occasion.parse(router.query("dinner") else "") else Occasion.in_season(1)
+// This is settled when the page opens, so that a win doesn't move the player on by itself.
+var usual_occasion = Occasion.in_season(progress.first_undelivered())
+
+live asked_for = occasion.parse(router.query("dinner") else "") else @usual_occasion
 
 pub var occasion = @asked_for
 pub var round = Round(@occasion.dinner())
@@ -30,6 +34,11 @@ pub var camera = 0.0
 
 pub var hint: Hint? = none
 
+// Whether the player had seen a hint or the answer by the time that the message last got back.
+pub var was_helped = false
+
+var has_had_help = false
+var is_paused = false
 var is_let_pass = false
 
 pub live party = @round.dinner.party
@@ -48,6 +57,8 @@ pub live retold = if @round.listener() is some(guest) {
 }
 
 pub live holes = tiles.holes(@whisper, @retold)
+
+pub live stars = @round.stars(@was_helped)
 
 pub live has_cough_left = @phase is :waiting | :whispering
   and @round.listener() is not none
@@ -68,8 +79,17 @@ live is_hurried = if @round.cough is some(cough) {
 task follow_address {
   restart on @asked_for
 
-  if @asked_for == @occasion { return }
-  @occasion = @asked_for
+  if @asked_for != @occasion { lay_table(@asked_for) }
+}
+
+pub fn attend(chosen: Occasion) {
+  router.push(chosen.address())
+  lay_table(chosen)
+}
+
+fn lay_table(chosen: Occasion) {
+  @occasion = chosen
+  @has_had_help = false
   @round = Round(@occasion.dinner())
   @cards = @round.dinner.cards()
   @camera = 0.0
@@ -99,8 +119,14 @@ pub fn let_pass() {
 }
 
 pub fn ask_for_hint() {
-  if @has_cough_left { @hint = @round.hint() }
+  if not @has_cough_left { return }
+  @hint = @round.hint()
+  note_help()
 }
+
+pub fn note_help() { @has_had_help = true }
+
+pub fn set_paused(should_pause: Bool) { @is_paused = should_pause }
 
 pub live can_go_back = @phase != :waiting or @seat > 0
 
@@ -131,7 +157,7 @@ fn next_frame_seconds(edit last_frame: F64) -> F64 {
 }
 
 task send_letters {
-  run while @phase == :whispering and not @is_in_hand
+  run while @phase == :whispering and not @is_in_hand and not @is_paused
 
   var last_frame = await Window.next_frame()
   while @beat < @beat_count {
@@ -140,13 +166,17 @@ task send_letters {
       * (if @is_hurried { hurried_beats_a_second } else { preferences.tempo.beats_a_second })
   }
 
-  @phase = if @round.listener() is none {
-    :over
-  } else if @round.cough is none {
-    :decided
+  if @round.listener() is none {
+    finish()
   } else {
-    :puzzling
+    @phase = if @round.cough is none { :decided } else { :puzzling }
   }
+}
+
+fn finish() {
+  @was_helped = @has_had_help
+  if @occasion is :in_season(number) { progress.record(number, @stars) }
+  @phase = :over
 }
 
 task puzzle {

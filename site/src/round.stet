@@ -85,6 +85,12 @@ pub fn Round.is_in_par(self) -> Bool {
   @is_delivered() and routes.cough_count(@done) <= @dinner.par()
 }
 
+// There's a star for delivering the target, one for doing it in par, and one for doing it unaided.
+pub fn Round.stars(self, was_helped: Bool) -> Int {
+  if not @is_delivered() { return 0 }
+  1 + [@is_in_par(), not was_helped].count(is_earned => is_earned)
+}
+
 pub type Hint = cough_on(beat: Int) | let_pass | go_back(seat: Int)
 
 // What to do on this guest's turn, or else the latest turn from which the target is in reach.

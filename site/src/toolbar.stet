@@ -1,10 +1,26 @@
 // The settings and dialogs at the top of the page.
+import icons { Icon }
+import ./controls
+import ./diary { Diary }
+import ./play
 import ./preferences { Tempo }
+
+type Sheet = diary
+
+var sheet: Sheet? = none
+
+fn show(next: Sheet?) {
+  @sheet = next
+  play.set_paused(next is not none)
+  if next is none { controls.refocus() }
+}
 
 pub view Toolbar() {
   <div class="toolbar">
     <select aria-label="Tempo" value={preferences.tempo} on.change={preferences.set_tempo(value)}>
       for tempo in Tempo.all { <option value={tempo.name}>{tempo.label}</option> }
     </select>
+    <button on.click={show(:diary)}><Icon name={icons.utensils}/>"Dinners"</button>
   </div>
+  if @sheet == :diary { <Diary on.close={show(none)}/> }
 }

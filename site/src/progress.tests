@@ -1,0 +1,59 @@
+import test_tabs { BrowserTab, css }
+import ./butler { cough_over, let_pass, open, wait_for }
+
+with test_tabs
+
+fn stars_in(tab: BrowserTab, part: Str) -> Text? {
+  tab.attribute(css("{part} .stars"), "aria-label")
+}
+
+fn deliver_boat(tab: BrowserTab) {
+  cough_over(tab, "c")
+  wait_for(tab, "Delivered!")
+}
+
+test "the best result is kept, and the next visit opens the next dinner" {
+  tab = open("/")
+  deliver_boat(tab)
+  expect stars_in(tab, ".verdict") == "3 of 3 stars"
+  tab.click("Try again")
+  tab.click("Hint")
+  deliver_boat(tab)
+  expect stars_in(tab, ".verdict") == "2 of 3 stars"
+  expect tab.is_visible("1 cough, with help. Par is 1.")
+  tab.reload()
+  expect tab.is_visible("2. Tea with the Bishop")
+  tab.click("Dinners")
+  expect tab.is_visible("3 of 36 stars")
+  expect stars_in(tab, ".invitation:first-child") == "3 of 3 stars"
+}
+
+test "a cough over par costs a star, but looking at the answer afterward doesn't" {
+  tab = open("/?dinner=3")
+  cough_over(tab, "n")
+  cough_over(tab, "t")
+  wait_for(tab, "Start the whisper")
+  tab.type("Tempo", "By hand")
+  tab.type("Move the letters", "12")
+  tab.press("space")
+  wait_for(tab, "3 coughs, with no help. Par is 2.")
+  tab.click("Show the shortest chain")
+  expect stars_in(tab, ".verdict") == "2 of 3 stars"
+}
+
+test "a miss earns nothing, and seeing the answer counts as help until the dinner's picked afresh" {
+  tab = open("/")
+  let_pass(tab)
+  wait_for(tab, "Not quite")
+  tab.click("Dinners")
+  expect tab.is_visible("0 of 36 stars")
+  tab.click("Close")
+  tab.click("Show the shortest chain")
+  tab.click("Try again")
+  deliver_boat(tab)
+  expect stars_in(tab, ".verdict") == "2 of 3 stars"
+  tab.click("Dinners")
+  tab.click(css(".invitation:first-child"))
+  deliver_boat(tab)
+  expect stars_in(tab, ".verdict") == "3 of 3 stars"
+}
