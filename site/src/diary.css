@@ -19,3 +19,4 @@ q { color: var(--faded); font-style: italic }
 .company { display: flex; align-items: center; margin-top: 0.3rem }
 .company :global(.cameo) { width: 1.8rem; height: 1.8rem; margin-right: -0.2rem }
 .company :global(.stars) { margin-left: auto }
+.pot-luck { display: flex; flex-wrap: wrap; gap: 0.5rem 1rem; justify-content: end; align-items: center; margin-top: 0.9rem }

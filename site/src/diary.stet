@@ -8,6 +8,11 @@ import ./scene/figure { Cameo }
 import ./season
 
 pub view Diary(on.close) {
+  fn choose(chosen: Occasion) {
+    play.attend(chosen)
+    on.close()
+  }
+
   <dialog.Dialog class="diary" aria-label="The season" on.close={on.close()}>
     <header>
       <h2>"The season"</h2>
@@ -20,10 +25,7 @@ pub view Diary(on.close) {
         <button
           class="plain invitation"
           aria-current={if offered == play.occasion { "true" }}
-          on.click={
-            play.attend(offered)
-            on.close()
-          }
+          on.click={choose(offered)}
         >
           <b>{offered.title()}</b>
           <q>{invitation.target}</q>
@@ -34,5 +36,9 @@ pub view Diary(on.close) {
         </button>
       }
     </div>
+    <p class="pot-luck">
+      <span>"Or sit down with four guests and a target that are drawn by lot."</span>
+      <button class="primary" on.click={choose(occasion.any_pot_luck())}>"Take pot luck"</button>
+    </p>
   </dialog.Dialog>
 }

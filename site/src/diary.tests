@@ -1,4 +1,4 @@
-import test_tabs { css, wait }
+import test_tabs { css, open_tab, wait }
 import ./butler { cough_over, in_flight, open, wait_for_letters }
 
 with test_tabs
@@ -26,4 +26,14 @@ test "leaving in the middle of a turn starts the other dinner cleanly, and Back 
   wait_for_letters(tab, "t")
   tab.back()
   expect tab.is_visible("2. Tea with the Bishop") and tab.is_visible("Start the whisper")
+}
+
+test "a pot luck table's address gives a friend the same dinner" {
+  tab = open("/")
+  tab.click("Dinners")
+  tab.click("Take pot luck")
+  expect tab.count(css(".place-card")) == 4
+  friend = open_tab(tab.address(), browser: "friend")
+  shown = css("aside h2, .goal q, .place-card")
+  expect friend.texts(shown) == tab.texts(shown)
 }

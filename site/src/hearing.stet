@@ -81,5 +81,8 @@ pub fn Whisper.retold_by(self, interests: [Text]) -> Phrase {
   // Nobody mishears in a quiet room.
   claim if @cough is none { result == @said }
 
-  List.filled_by(@said.size, w => best_fit(interests, @heard(w)) else @said[w])
+  List.filled_by(@said.size, w => {
+    heard = @heard(w)
+    if has_hole(heard) { best_fit(interests, heard) else @said[w] } else { @said[w] }
+  })
 }

@@ -19,7 +19,8 @@ const breath = 2.0
 // This is settled when the page opens, so that a win doesn't move the player on by itself.
 var usual_occasion = Occasion.in_season(progress.first_undelivered())
 
-live asked_for = occasion.parse(router.query("dinner") else "") else @usual_occasion
+live asked_for =
+  occasion.parse(router.query("dinner") else "", router.query("table") else "") else @usual_occasion
 
 pub var occasion = @asked_for
 pub var round = Round(@occasion.dinner())

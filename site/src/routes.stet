@@ -11,7 +11,7 @@ pub fn cough_count(coughs: [Int?]) -> Int { coughs.count(cough => cough is not n
 // Each new message that one cough can make the guest in `seat` pass on, with its earliest beat.
 pub fn mishearings(party: Party, seat: Int, said: Phrase) -> Map<Phrase, Int> {
   var found = Map<Phrase, Int>()
-  var whisper = Whisper { said, pace: party.pace_to(seat) }
+  var whisper = Whisper { said: copy said, pace: party.pace_to(seat) }
   for beat in 0..beat_count(said, whisper.pace) {
     whisper.cough = beat
     retold = whisper.retold_by(party.guests[seat].interests())
