@@ -18,10 +18,10 @@ pub fn start_of(phrase: [Text], word: Int) -> Int {
 }
 
 pub fn is_in_flight(place: Int, beat: Int, pace: Pace) -> Bool {
-  // It has left the mouth, and hasn't yet reached the ear.
-  claim result == (place <= beat and not (place + pace <= beat))
+  // It left the mouth less than `pace` beats ago.
+  claim result == (0 <= beat - place < pace)
 
-  0 <= beat - place < pace
+  place <= beat < place + pace
 }
 
 // The beats from the first letter's leaving to the last one's landing.
