@@ -30,6 +30,7 @@
   --muted: #2b4842;
   --muted-foreground: var(--faded);
   --border: var(--rule);
+  --primary-text: var(--gold);
 }
 
 p { margin: 0 }

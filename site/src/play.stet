@@ -6,6 +6,7 @@ import ./phrase
 import ./preferences
 import ./progress
 import ./round { Hint, Round }
+import ./sound
 import ./tiles
 
 // Each guest's turn goes through the first four of these, though they only puzzle over a cough.
@@ -110,7 +111,7 @@ pub fn move_by_hand(to_beat: Int) {
 }
 
 pub fn cough() {
-  if @can_cough { _ = @round.cough_on(@beat) }
+  if @can_cough and @round.cough_on(@beat) { sound.cough() }
 }
 
 pub fn let_pass() {
@@ -178,6 +179,16 @@ fn finish() {
   @was_helped = @has_had_help
   if @occasion is :in_season(number) { progress.record(number, @stars) }
   @phase = :over
+  sound.ending(@round.is_delivered())
+}
+
+task voice_letters {
+  restart on @beat
+
+  if @is_hurried { return }
+  for tile in tiles.in_flight(@whisper, @beat) {
+    if tile.place == @beat { sound.whisper(tile.letter) }
+  }
 }
 
 task puzzle {

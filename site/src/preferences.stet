@@ -11,11 +11,14 @@ pub table Tempo | label: Str | beats_a_second: F64 {
 
 pub Tempo is Json
 
-data Preferences { tempo: Tempo = :steady }
+data Preferences { tempo: Tempo = :steady, is_muted: Bool = false }
 Preferences is Json
 
 live saved = storage.slot("preferences", Preferences {})
 
 pub live tempo = @saved.value.tempo
+pub live is_muted = @saved.value.is_muted
 
 pub fn set_tempo(chosen: Tempo) { @saved.change(it => it.tempo = chosen) }
+
+pub fn toggle_sound() { @saved.change(it => it.is_muted = not it.is_muted) }

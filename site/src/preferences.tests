@@ -35,3 +35,11 @@ test "the arrow keys do nothing at the other tempos" {
   tab.press("right")
   expect tab.is_visible("Start the whisper")
 }
+
+test "the sound stays off once it's been turned off" {
+  tab = open("/")
+  expect tab.attribute("Sound", "aria-pressed") == "true"
+  tab.click("Sound")
+  tab.reload()
+  expect tab.attribute("Sound", "aria-pressed") == "false"
+}

@@ -21,6 +21,17 @@ pub view Toolbar() {
       for tempo in Tempo.all { <option value={tempo.name}>{tempo.label}</option> }
     </select>
     <button on.click={show(:diary)}><Icon name={icons.utensils}/>"Dinners"</button>
+    <button
+      class="ghost icon"
+      aria-label="Sound"
+      aria-pressed={not preferences.is_muted}
+      on.click={
+        preferences.toggle_sound()
+        controls.refocus()
+      }
+    >
+      <Icon name={if preferences.is_muted { icons.volume_x } else { icons.volume_2 }}/>
+    </button>
   </div>
   if @sheet == :diary { <Diary on.close={show(none)}/> }
 }
