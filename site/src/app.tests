@@ -3,8 +3,10 @@ import ./butler { cough_over, in_flight, let_pass, open, wait_for_bubble, wait_f
 
 with test_tabs
 
-test "a cough over the C turns a coat into a boat" {
+test "a cough over the C turns a coat into a boat, with the sound on" {
+  set_time_limit(120s)
   tab = open("/")
+  tab.click("Sound")
   expect tab.texts(css(".goal q")) == ["take my coat", "take my boat"]
   expect tab.count(css(".diner")) == 2
   tab.click("Start the whisper")

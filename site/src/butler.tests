@@ -1,8 +1,10 @@
 // Steps for page tests, which play by watching the page as a person would.
 import test_tabs { BrowserTab, css, open_tab, wait }
 
+// This turns the sound off, since sound would move a test to Chromium, which is much slower.
 pub fn open(address: Str) -> BrowserTab {
   tab = open_tab(address)
+  tab.store(:local, "preferences", `{"is_muted": true}`)
   tab.set_frame_rate(10)
   tab
 }

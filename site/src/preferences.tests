@@ -1,4 +1,4 @@
-import test_tabs { wait }
+import test_tabs { open_tab, wait }
 import ./butler { in_flight, open, wait_for }
 
 with test_tabs
@@ -37,7 +37,7 @@ test "the arrow keys do nothing at the other tempos" {
 }
 
 test "the sound stays off once it's been turned off" {
-  tab = open("/")
+  tab = open_tab("/")
   expect tab.attribute("Sound", "aria-pressed") == "true"
   tab.click("Sound")
   tab.reload()
