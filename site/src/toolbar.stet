@@ -2,10 +2,11 @@
 import icons { Icon }
 import ./controls
 import ./diary { Diary }
+import ./help { Help }
 import ./play
 import ./preferences { Tempo }
 
-type Sheet = diary
+type Sheet = diary | help
 
 var sheet: Sheet? = none
 
@@ -32,6 +33,10 @@ pub view Toolbar() {
     >
       <Icon name={if preferences.is_muted { icons.volume_x } else { icons.volume_2 }}/>
     </button>
+    <button class="ghost icon" aria-label="How to play" on.click={show(:help)}>
+      <Icon name={icons.circle_question_mark}/>
+    </button>
   </div>
+  if @sheet == :help { <Help on.close={show(none)}/> }
   if @sheet == :diary { <Diary on.close={show(none)}/> }
 }
