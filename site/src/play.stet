@@ -1,5 +1,6 @@
 // The dinner that's being played, and the clock that carries its whisper round the table.
 import router
+import ./frames
 import ./occasion { Occasion }
 import ./people
 import ./phrase
@@ -30,9 +31,6 @@ pub var phase = Phase.waiting
 
 // The beats since the first letter left the speaker's mouth.
 pub var clock = -breath
-
-// The chair that the view is turned to, which follows the speaker's.
-pub var camera = 0.0
 
 pub var hint: Hint? = none
 
@@ -94,7 +92,6 @@ fn lay_table(chosen: Occasion) {
   @has_had_help = false
   @round = Round(@occasion.dinner())
   @cards = @round.dinner.cards()
-  @camera = 0.0
   begin_turn()
 }
 
@@ -152,18 +149,12 @@ fn begin_turn() {
   @hint = none
 }
 
-// A hidden tab gets no frames, so a long gap counts as a short one.
-fn next_frame_seconds(edit last_frame: F64) -> F64 {
-  now = await Window.next_frame()
-  min(now - replace(edit last_frame, now), 100.0) / 1000.0
-}
-
 task send_letters {
   run while @phase == :whispering and not @is_in_hand and not @is_paused
 
   var last_frame = await Window.next_frame()
   while @beat < @beat_count {
-    seconds = await next_frame_seconds(edit last_frame)
+    seconds = await frames.next(edit last_frame)
     @clock += seconds
       * (if @is_hurried { hurried_beats_a_second } else { preferences.tempo.beats_a_second })
   }
@@ -204,18 +195,4 @@ task pass_on {
   await sleep(if @round.cough is none { 700ms } else { 2s })
   @round.pass_on()
   begin_turn()
-}
-
-task swing_camera {
-  restart on @seat
-
-  (from, to) = (@camera, F64(@seat))
-  var progress = if Window.matches_media("(prefers-reduced-motion: reduce)") { 1.0 } else { 0.0 }
-  var last_frame = await Window.next_frame()
-  while progress < 1.0 {
-    @camera = from + (to - from) * progress * progress * (3.0 - 2.0 * progress)
-    progress += await next_frame_seconds(edit last_frame)
-  }
-
-  @camera = to
 }

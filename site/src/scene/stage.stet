@@ -1,4 +1,5 @@
 // The picture of the dinner as it's played.
+import ../frames
 import ../people
 import ../phrase
 import ../play
@@ -42,7 +43,7 @@ pub view Stage() {
       <Figure costume={costumes.butler} mood={if @is_coughing { :coughing } else { :listening }}/>
       if play.phase == :waiting and play.seat == 0 { <text class="you" y="-72">"You"</text> }
     </g>
-    <Diners party={play.party} moods={@moods} camera={play.camera}/>
+    <TurningTable key={play.occasion.title()}/>
     <room.Gloom/>
     if @is_coughing { <Ahem/> }
     match play.phase {
@@ -55,6 +56,27 @@ pub view Stage() {
       />
     }
   </svg>
+}
+
+// The view swings round the table to keep up with the whisper.
+view TurningTable() {
+  var camera = 0.0
+
+  task swing {
+    restart on play.seat
+
+    (from, to) = (@camera, F64(play.seat))
+    var share = if Window.matches_media("(prefers-reduced-motion: reduce)") { 1.0 } else { 0.0 }
+    var last_frame = await Window.next_frame()
+    while share < 1.0 {
+      @camera = from + (to - from) * share * share * (3.0 - 2.0 * share)
+      share += await frames.next(edit last_frame)
+    }
+
+    @camera = to
+  }
+
+  <Diners party={play.party} moods={@moods} camera={@camera}/>
 }
 
 view Flight() {

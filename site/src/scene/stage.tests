@@ -1,0 +1,20 @@
+import test_tabs { BrowserTab, css, wait }
+import ../butler { let_pass, open, wait_for }
+
+// The colors of the coats at the two ends of the letters' flight.
+fn coats(tab: BrowserTab) -> List<Text?> {
+  [-202, 202].map(x => {
+    coat = css(".diner[transform^='translate({x}'] .figure > path:first-child")
+    tab.attribute(coat, "fill")
+  })
+}
+
+test "the view turns so that the letters fly from the speaker to the listener" with test_tabs {
+  (purple, white, red) = ("#6c3f82", "#f2ede2", "#c23a32")
+  tab = open("/?dinner=5")
+  expect coats(tab) == [purple, white]
+  let_pass(tab)
+  wait_for(tab, "Start the whisper")
+  wait(2s)
+  expect coats(tab) == [white, red]
+}
