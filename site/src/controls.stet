@@ -31,6 +31,7 @@ pub fn run(command: Command) {
 // This starts the whisper, and after that it coughs.
 pub fn press_main() {
   if play.phase == :waiting { play.begin_whisper() } else { play.cough() }
+  refocus()
 }
 
 // The space bar works the main button, so the others hand the focus back to that.

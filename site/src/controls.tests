@@ -49,3 +49,20 @@ test "after a click on another button, the space bar still starts the whisper" {
   tab.press("space")
   expect tab.is_visible("Cough!")
 }
+
+test "a hint that's asked for too late can still be followed" {
+  tab = open("/")
+  tab.click("Start the whisper")
+  butler.wait_for_letters(tab, "o")
+  tab.click("Hint")
+  cough_over(tab, "c")
+  wait_for_bubble(tab, "boat")
+}
+
+test "the focus isn't left on the slider, which a cough disables" {
+  tab = open("/")
+  tab.type("Tempo", "By hand")
+  tab.type("Move the letters", "3")
+  tab.press("space")
+  expect tab.is_focused("Cough!")
+}

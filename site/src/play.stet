@@ -117,8 +117,10 @@ pub fn let_pass() {
   @phase = :whispering
 }
 
+// This starts the turn again, since the letters that the hint points to may have gone by.
 pub fn ask_for_hint() {
   if not @has_cough_left { return }
+  begin_turn()
   @hint = @round.hint()
   note_help()
 }
