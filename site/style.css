@@ -33,4 +33,4 @@
   --primary-text: var(--gold);
 }
 
-p { margin: 0 }
+p, h1, h2, h3 { margin: 0 }

@@ -5,7 +5,7 @@
   max-width: 96rem;
   height: 100dvh;
   min-height: 37rem;
-  max-height: 62rem;
+  max-height: min(62rem, 75vw);
   margin: auto;
   padding: 0.6rem 1rem 1rem;
   outline: none;

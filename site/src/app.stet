@@ -1,6 +1,6 @@
 // A game in which a butler coughs over a whisper, to change what gets back to the host.
+import site
 import widgets/shortcuts
-import ./toolbar { Toolbar }
 import ./cards { Cards }
 import ./chain { Chain }
 import ./controls { Controls }
@@ -10,6 +10,9 @@ import ./phrase
 import ./play
 import ./ribbon { Ribbon }
 import ./scene/stage { Stage }
+import ./toolbar { Toolbar }
+
+const config = site.Config { base: "./" }
 
 // Space coughs wherever the focus is. Between whispers, it's left to a button that has the focus.
 fn press_space(event: KeyEvent) {

@@ -10,6 +10,7 @@ type Standing = idle | outranked | chosen
 
 pub view Cards() {
   task follow_whisper {
+    run while play.round.listener() is not none
     restart on play.seat
 
     // On a narrow screen the cards are below the picture, which mustn't be scrolled away.
@@ -17,7 +18,10 @@ pub view Cards() {
     if Window.matches_media("(min-width: 56rem)") { Window.scroll_into_view("current-card") }
   }
 
-  <h2>{play.occasion.title()}</h2>
+  <header>
+    <h2>{play.occasion.title()}</h2>
+    <span class="advice">"Par: {play.round.dinner.par().with_noun("cough", "coughs")}"</span>
+  </header>
   <p class="advice">{play.occasion.advice()}</p>
   <ol class="cards" aria-label="Place cards">
     for seat, guest in play.party.guests key seat { <Card seat={seat} guest={guest}/> }

@@ -5,6 +5,7 @@ with test_tabs
 
 test "each card has its guest's words in order, and the pace of whoever whispers to them" {
   tab = open("/?dinner=5")
+  expect tab.is_visible("Par: 2 coughs")
   expect tab.texts(css(".place-card h3")) == ["Chef Roux", "Colonel Blast", "Farmer Furrow"]
   expect tab.texts(css(".place-card small"))
     == ["hears 1 letter at a time", "hears 2 letters at a time", "hears 1 letter at a time"]

@@ -19,7 +19,7 @@ li:last-child q { color: var(--claret); font-size: 1.15em; font-weight: 700 }
 b, .reply { display: block }
 b { color: var(--ink); font-size: 0.9rem }
 q { color: var(--ink) }
-mark { padding: 0 0.1em; border-radius: 0.15em; background: var(--gold); color: var(--ink) }
+mark { padding: 0 0.03em; border-radius: 0; background: var(--gold); color: var(--ink) }
 .hole { background: var(--claret); color: white }
 .replay { position: absolute; inset: 0 -0.4rem 0 auto; margin: auto; color: var(--soft-ink) }
 .replay:hover { background: #0001 }

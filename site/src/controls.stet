@@ -54,7 +54,10 @@ pub view Controls() {
       on.pointerdown={if event.button == 0 { play.cough() }}
       on.click={press_main()}
     >
-      if @is_waiting { "Start the whisper" } else { "Cough!" }
+      <span>
+        if @is_waiting { "Start the whisper" } else { "Cough!" }
+      </span>
+      <span class="key" aria-hidden="true">"space"</span>
     </button>
     <Step command={:let_pass} is_allowed={play.has_cough_left}/>
     <Step command={:go_back} is_allowed={play.can_go_back}/>

@@ -49,7 +49,7 @@ pub const invitations: List<Invitation> = [
     opening: "the car is in the lane",
     target: "the cow is in the lake",
     guests: [:explorer, :farmer],
-    advice: "Miss Atlas whispers two letters at a time, so one cough can blot out both.",
+    advice: "Miss Atlas whispers two letters at a time, so while the Farmer is listening, one cough can blot out both.",
     aftermath: "The entire party wades in. The cow watches from the bank.",
   },
   Invitation {

@@ -18,9 +18,12 @@ fn show(next: Sheet?) {
 
 pub view Toolbar() {
   <div class="toolbar">
-    <select aria-label="Tempo" value={preferences.tempo} on.change={preferences.set_tempo(value)}>
-      for tempo in Tempo.all { <option value={tempo.name}>{tempo.label}</option> }
-    </select>
+    <label>
+      <span>"Tempo"</span>
+      <select value={preferences.tempo} on.change={preferences.set_tempo(value)}>
+        for tempo in Tempo.all { <option value={tempo.name}>{tempo.label}</option> }
+      </select>
+    </label>
     <button on.click={show(:diary)}><Icon name={icons.utensils}/>"Dinners"</button>
     <button
       class="ghost icon"

@@ -13,6 +13,11 @@ import ./room
 live is_coughing = play.phase == :whispering and play.round.cough is not none
 live moods = List.filled_by(people.chair_count(play.party), chair => mood_in(chair))
 
+fn butler_mood() -> Mood {
+  if @is_coughing { return :coughing }
+  if play.phase == :over and play.round.is_delivered() { :pleased } else { :listening }
+}
+
 fn mood_in(chair: Int) -> Mood {
   if play.phase == :over {
     return if play.round.is_delivered() { :shocked } else { :puzzled }
@@ -40,7 +45,7 @@ pub view Stage() {
   >
     <room.Walls/>
     <g transform="translate(0 118) scale(0.92)">
-      <Figure costume={costumes.butler} mood={if @is_coughing { :coughing } else { :listening }}/>
+      <Figure costume={costumes.butler} mood={butler_mood()}/>
       if play.phase == :waiting and play.seat == 0 { <text class="you" y="-72">"You"</text> }
     </g>
     <TurningTable key={play.occasion.title()}/>
