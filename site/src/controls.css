@@ -10,7 +10,7 @@
 
 .main.cough { background: #c23a40; border-color: #c23a40; color: white }
 input { width: min(100%, 30rem); margin-inline: auto }
-.key { font-size: 0.7em; font-weight: 400; font-variant: small-caps }
+.key { font-size: 0.8em; font-weight: 400; font-variant: small-caps }
 
 @media (pointer: coarse) {
   .key { display: none }

@@ -81,7 +81,7 @@ pub const invitations: List<Invitation> = [
     opening: "shut the door",
     target: "sell the moon",
     guests: [:sailor, :medium, :soprano, :banker],
-    advice: "Dame Aria has three letters in the air at once. Almost nothing survives her.",
+    advice: "Dame Aria has three letters in the air at once. Cough over those, and little of the word is left.",
     aftermath: "Mr Sterling advises waiting until it's full.",
   },
   Invitation {

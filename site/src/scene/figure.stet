@@ -3,7 +3,7 @@ import ./costumes { Costume, Shape }
 
 pub table Mood | brows: Str                                         | mouth: Str {
   calm         | "M-23 -17 H-10 M10 -17 H23"                        | "M-9 29 Q0 34 9 29 Q0 32 -9 29Z"
-  whispering   | "M-23 -19 L-10 -15 M10 -15 L23 -19"                | "M1 30 a4 5 0 1 0 8 0 a4 5 0 1 0 -8 0Z"
+  whispering   | "M-23 -19 L-10 -15 M10 -15 L23 -19"                | "M-9 30 a4 5 0 1 0 8 0 a4 5 0 1 0 -8 0Z"
   listening    | "M-23 -19 Q-16 -24 -10 -20 M10 -17 H23"            | "M-6 30 H6Z"
   puzzled      | "M-23 -14 L-10 -17 M10 -21 Q17 -26 23 -20"         | "M-9 32 L9 28Z"
   pleased      | "M-23 -18 Q-16 -24 -10 -20 M10 -20 Q16 -24 23 -18" | "M-13 26 Q0 47 13 26Z"
@@ -58,7 +58,7 @@ view Face(costume: Costume, mood: Mood, gaze: F64) {
 
 view Hand(costume: Costume, mood: Mood) {
   match mood {
-    :whispering => <g class="hand">
+    :whispering => <g class="hand" transform="scale(-1 1)">
       <path class="sleeve" fill={costume.coat} d="M-66 122 L-25 57 L0 70 L-36 140Z"/>
       <path fill={costume.skin} d="M-22 58 Q-24 30 -12 16 Q-2 14 -4 36 L6 42 Q8 58 -4 66Z"/>
       <path class="crease" d="M-22 58 Q-24 30 -12 16 Q-2 14 -4 36 L6 42"/>

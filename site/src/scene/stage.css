@@ -9,7 +9,7 @@ text { fill: var(--ink); font-weight: 700; text-anchor: middle; text-transform: 
 
 .ahem { fill: var(--claret); font-size: 34px }
 .ahem path { stroke: var(--paper); stroke-width: 3; stroke-linejoin: round }
-.bubble { fill: var(--paper); font-size: 31px; transform-origin: 176px 96px }
+.bubble { fill: var(--paper); font-size: 31px; transform-origin: -180px 96px }
 
 @media (prefers-reduced-motion: no-preference) {
   .ahem, .bubble { animation: pop 0.25s cubic-bezier(0.3, 1.6, 0.6, 1) }

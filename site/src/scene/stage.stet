@@ -98,7 +98,7 @@ view FlyingLetter(tile: Tile, share: F64) {
   <g
     class="letter"
     class.blotted={tile.is_blotted}
-    transform="translate({@at.x} {@at.y}) rotate({share * 24.0 - 12.0})"
+    transform="translate({@at.x} {@at.y}) rotate({12.0 - share * 24.0})"
   >
     if tile.is_blotted {
       <path d="M-22 -18 a15 15 0 0 1 24 -8 a15 15 0 0 1 24 14 a15 15 0 0 1 -2 28 a15 15 0 0 1 -26 9 a15 15 0 0 1 -24 -14 a16 16 0 0 1 4 -29Z"/>
@@ -118,15 +118,15 @@ view Ahem() {
   </g>
 }
 
-// What the listener says. A long bubble grows to the left, so that a phone still shows it all.
+// What the listener says. A long bubble grows to the right, so that a phone still shows it all.
 view Bubble(text: Str) {
   live width = 56 + text.size * 21
-  live left = min(200 - @width / 2, 280 - @width)
+  live left = max(-200 - @width / 2, -280)
 
   if text.is_empty() { return }
   <g class="bubble">
     <rect x={@left} y="10" width={@width} height="54" rx="27"/>
-    <path d="M168 62 L176 96 L200 62Z"/>
+    <path d="M-172 62 L-180 96 L-204 62Z"/>
     <text x={@left + @width / 2} y="48">{text}</text>
   </g>
 }

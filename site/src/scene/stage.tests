@@ -3,7 +3,7 @@ import ../butler { let_pass, open, wait_for }
 
 // The colors of the coats at the two ends of the letters' flight.
 fn coats(tab: BrowserTab) -> List<Text?> {
-  [-202, 202].map(x => {
+  [202, -202].map(x => {
     coat = css(".diner[transform^='translate({x}'] .figure > path:first-child")
     tab.attribute(coat, "fill")
   })
