@@ -63,3 +63,18 @@ test "the space bar coughs as it goes down, whichever button has the focus" {
   tab.key_down("space")
   expect in_flight(tab) == "?"
 }
+
+test "the longest message fits a small phone" {
+  set_time_limit(120s)
+  tab = open("/?dinner=4")
+  tab.resize(340, 700)
+  expect not tab.overflows_horizontally(css("html"))
+  expect not tab.overflows_horizontally(css(".ribbon"))
+}
+
+test "the page stands up to random use" {
+  set_time_limit(120s)
+  tab = open("/?dinner=2")
+  tab.run_random_steps(60)
+  expect tab.count(css(".stage")) == 1
+}
