@@ -66,3 +66,20 @@ test "the focus isn't left on the slider, which a cough disables" {
   tab.press("space")
   expect tab.is_focused("Cough!")
 }
+
+test "the button coughs as it goes down, without waiting for the click" {
+  set_time_limit(120s)
+  tab = open("/")
+  tab.click("Start the whisper")
+  butler.wait_for_letters(tab, "t")
+  tab.point_at("Cough!", 20, 20)
+  tab.pointer_down()
+  expect butler.in_flight(tab) == "?"
+}
+
+test "the last letter stays in the air long enough to be coughed over" {
+  tab = open("/?dinner=2")
+  cough_over(tab, "c")
+  cough_over(tab, "d")
+  wait_for_bubble(tab, "the tea is holy!")
+}

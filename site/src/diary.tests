@@ -37,3 +37,12 @@ test "a pot luck table's address gives a friend the same dinner" {
   shown = css("aside h2, .goal q, .place-card")
   expect friend.texts(shown) == tab.texts(shown)
 }
+
+test "the dialog lists each dinner with its target and guests, and marks this one" {
+  tab = open("/?dinner=7")
+  tab.click("Dinners")
+  expect tab.count(css(".invitation")) == 12
+  expect tab.texts(css(".invitation[aria-current] b")) == ["7. The Assize Dinner"]
+  expect tab.texts(css(".invitation[aria-current] q")) == ["jail the mole"]
+  expect tab.count(css(".invitation[aria-current] .cameo")) == 4
+}
