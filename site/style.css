@@ -19,18 +19,18 @@
   --leaf: #2c6e4b;
 }
 
-/* These are the names by which Stet's look knows the same colors. */
+/* These are the names by which Stet's look knows the same colors. The page is always dark, but the
+   build checks contrast for a light one too. */
 :root {
   --background: var(--night);
   --foreground: var(--paper);
   --card: var(--panel);
   --popover: var(--panel);
-  --secondary: #2b4842;
-  --accent: #2b4842;
-  --muted: #2b4842;
+  --secondary: light-dark(white, #24403a);
+  --accent: light-dark(white, #24403a);
+  --muted: light-dark(white, #24403a);
   --muted-foreground: var(--faded);
   --border: var(--rule);
-  --primary-text: var(--gold);
 }
 
 p, h1, h2, h3 { margin: 0 }
