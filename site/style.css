@@ -31,6 +31,7 @@
   --muted: light-dark(white, #24403a);
   --muted-foreground: var(--faded);
   --border: var(--rule);
+  --input: #78948b;
 }
 
 p, h1, h2, h3 { margin: 0 }
