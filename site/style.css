@@ -19,19 +19,17 @@
   --leaf: #2c6e4b;
 }
 
-/* These are the names by which Stet's look knows the same colors. The page is always dark, but the
-   build checks contrast for a light one too. */
+/* These are the names by which Stet's look knows the same colors. */
 :root {
   --background: var(--night);
   --foreground: var(--paper);
   --card: var(--panel);
   --popover: var(--panel);
-  --secondary: light-dark(white, #24403a);
-  --accent: light-dark(white, #24403a);
-  --muted: light-dark(white, #24403a);
   --muted-foreground: var(--faded);
   --border: var(--rule);
-  --input: #78948b;
 }
 
 p, h1, h2, h3 { margin: 0 }
+
+:where(button:not(.primary, .ghost, .plain)) { background: #2b4842 }
+:where(button:not(.primary, .plain):enabled:hover) { background: var(--rule) }
