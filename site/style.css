@@ -31,5 +31,5 @@
 
 p, h1, h2, h3 { margin: 0 }
 
-:where(button:not(.primary, .ghost, .plain)) { background: #2b4842 }
+:where(button:not(.primary, .ghost, .plain), [aria-pressed="true"]) { background: #2b4842 }
 :where(button:not(.primary, .plain):enabled:hover) { background: var(--rule) }
