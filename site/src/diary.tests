@@ -38,6 +38,14 @@ test "a pot luck table's address gives a friend the same dinner" {
   expect friend.texts(shown) == tab.texts(shown)
 }
 
+test "the page finds the same dinner at a table's address as the rules' tests do" {
+  tab = open("/?table=41")
+  expect tab.texts(css(".goal q")) == ["the cab is in the lane", "the cat is in the band"]
+  expect tab.texts(css(".place-card h3"))
+    == ["Judge Gavel", "Farmer Furrow", "Captain Brine", "Dame Aria"]
+  expect tab.is_visible("Par: 3 coughs")
+}
+
 test "the dialog lists each dinner with its target and guests, and marks this one" {
   tab = open("/?dinner=7")
   tab.click("Dinners")
