@@ -1,5 +1,6 @@
 // What a listener hears through a cough, and what they make of it.
 import ./phrase { Pace, Phrase, is_in_flight, start_of }
+import ./rulebook
 
 // A word as it reached the ear, with none for each letter that was blotted out.
 pub type Heard = List<u8?>
@@ -8,6 +9,8 @@ pub type Heard = List<u8?>
 pub data Whisper { said: Phrase, pace: Pace, cough: Int? = none }
 
 pub fn Whisper.is_blotted(self, place: Int) -> Bool {
+  claim result == rulebook.is_caught(place, @pace, @cough)
+
   @cough is some(beat) and is_in_flight(place, beat, @pace)
 }
 
@@ -69,6 +72,7 @@ spec fn keeps_clear_letters(whisper: Whisper, retold: [Text]) -> Bool {
 
 // What the listener passes on. If none of their words fits a hole, they guess what was really said.
 pub fn Whisper.retold_by(self, interests: [Text]) -> Phrase {
+  claim result == rulebook.retold(interests, @said, @pace, @cough)
   claim keeps_clear_letters(self, result)
   claim every w in 0..@said.size {
     if any word in interests { fits(word, @heard(w)) } {

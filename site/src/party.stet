@@ -2,6 +2,7 @@
 import ./guests { Guest }
 import ./hearing { Whisper }
 import ./phrase { Pace, Phrase, start_of }
+import ./rulebook
 
 const host_pace: Pace = 1
 
@@ -15,6 +16,8 @@ pub data Party { opening: Phrase, guests: List<Guest> }
 pub fn Party.pace_to(self, seat: Int) -> Pace {
   require 0 <= seat <= @guests.size
 
+  claim result == rulebook.pace_to(@guests, seat)
+
   if seat == 0 { host_pace } else { @guests[seat - 1].pace }
 }
 
@@ -22,6 +25,8 @@ pub fn Party.pace_to(self, seat: Int) -> Pace {
 pub fn Party.relay(self, coughs: [Int?]) -> Phrase {
   require coughs.size <= @guests.size
 
+  // Each guest uses their own list, on what the one before said, at that speaker's pace.
+  claim result == rulebook.relayed(@opening, @guests, coughs)
   claim result.size == @opening.size
   claim every w, word in @opening { result[w].size == word.size }
 
@@ -48,5 +53,15 @@ pub proof fn clear_letters_survive(party: Party, coughs: [Int?], word: Int, lett
 
   if coughs.size > 0 {
     clear_letters_survive(party, coughs[..coughs.size - 1], word, letter)
+  }
+}
+
+// No guest puts in a word that isn't on their own list, or changes one without a cough.
+pub proof fn new_words_are_the_guests_own(party: Party, coughs: [Int?], word: Int) {
+  require 0 < coughs.size <= party.guests.size and 0 <= word < party.opening.size
+
+  spec seat = coughs.size - 1
+  claim if party.relay(coughs)[word] != party.relay(coughs[..seat])[word] {
+    coughs[seat] is not none and party.guests[seat].interests().has(party.relay(coughs)[word])
   }
 }

@@ -2,6 +2,7 @@
 //
 // Each letter has a place, counted from 0, and so has the gap after each word. A whisper is timed
 // in beats, and the letter at place n leaves the speaker's mouth on beat n.
+import ./rulebook
 
 pub type Phrase = List<Text>
 
@@ -14,6 +15,8 @@ pub fn spell(phrase: [Text]) -> Text { phrase.join(" ") }
 
 // The place of the first letter of a word.
 pub fn start_of(phrase: [Text], word: Int) -> Int {
+  claim result == rulebook.place_of(phrase, word, 0)
+
   phrase[..word].sum(earlier => earlier.size + 1)
 }
 
@@ -25,4 +28,13 @@ pub fn is_in_flight(place: Int, beat: Int, pace: Pace) -> Bool {
 }
 
 // The beats from the first letter's leaving to the last one's landing.
-pub fn beat_count(phrase: [Text], pace: Pace) -> Int { spell(phrase).size + pace - 1 }
+pub fn beat_count(phrase: [Text], pace: Pace) -> Int {
+  // A cough can catch a letter on the last of these beats, and not on the one after.
+  claim if phrase.last() is some(last) {
+    place = rulebook.place_of(phrase, phrase.size - 1, last.size - 1)
+    result == place + pace
+  }
+
+  proof rulebook.spelling_size(phrase)
+  spell(phrase).size + pace - 1
+}

@@ -1,0 +1,78 @@
+// The game's rules, written out plainly for the claims to refer to. None of this is ever run, and
+// it uses nothing of the code that it judges, apart from the guests' words and paces.
+import ./guests { Guest }
+
+// A letter leaves the speaker's mouth after those before it, and a gap for each earlier word.
+pub spec fn place_of(said: [Text], word: Int, letter: Int) -> Int {
+  require 0 <= word <= said.size
+
+  said[..word].sum(earlier => earlier.size) + word + letter
+}
+
+// A letter stays in the air for `pace` beats, and a cough on any of them blots it out.
+pub spec fn is_caught(place: Int, pace: Int, cough: Int?) -> Bool {
+  cough is some(beat) and 0 <= beat - place < pace
+}
+
+// A guess fits a word if it's as long, and has each letter that was heard clearly.
+pub spec fn fits(guess: Text, said: [Text], word: Int, pace: Int, cough: Int?) -> Bool {
+  require 0 <= word < said.size
+
+  guess.size == said[word].size and every i in 0..guess.size {
+    is_caught(place_of(said, word, i), pace, cough) or guess[i] == said[word][i]
+  }
+}
+
+// A listener takes a word for the first of theirs that fits, or else for what it really was.
+pub spec fn taken_for(interests: [Text], said: [Text], word: Int, pace: Int, cough: Int?) -> Text {
+  require 0 <= word < said.size
+
+  interests.first_where(guess => fits(guess, said, word, pace, cough)) else said[word]
+}
+
+pub spec fn retold(interests: [Text], said: [Text], pace: Int, cough: Int?) -> [Text] {
+  claim result.size == said.size
+  claim every word in 0..said.size {
+    result[word] == taken_for(interests, said, word, pace, cough)
+  }
+
+  range_list(0, said.size).map(word => taken_for(interests, said, word, pace, cough))
+}
+
+// A whisper goes at its speaker's pace, and the host whispers one letter at a time.
+pub spec fn pace_to(guests: [Guest], seat: Int) -> Int {
+  require 0 <= seat <= guests.size
+
+  if seat == 0 { 1 } else { guests[seat - 1].pace }
+}
+
+// Each guest in turn retells what the one before said, from their own list.
+pub spec fn relayed(opening: [Text], guests: [Guest], coughs: [Int?]) -> [Text] {
+  require coughs.size <= guests.size
+
+  claim result.size == opening.size
+
+  if coughs.is_empty() { return opening }
+  seat = coughs.size - 1
+  said = relayed(opening, guests, coughs[..seat])
+  retold(guests[seat].interests(), said, pace_to(guests, seat), coughs[seat])
+}
+
+// A letter's place is where it stands in the phrase as that's written out.
+pub proof fn places_follow_the_spelling(said: [Text], word: Int, letter: Int) {
+  require 0 <= word < said.size and 0 <= letter < said[word].size
+
+  spec place = place_of(said, word, letter)
+  claim 0 <= place < said.join(" ").size and said.join(" ")[place] == said[word][letter]
+
+  spelling_size(said[..said.size - 1])
+  if word < said.size - 1 {
+    places_follow_the_spelling(said[..said.size - 1], word, letter)
+  }
+}
+
+pub proof fn spelling_size(said: [Text]) {
+  claim if said.size > 0 { said.join(" ").size == place_of(said, said.size, 0) - 1 }
+
+  if said.size > 1 { spelling_size(said[..said.size - 1]) }
+}
