@@ -36,6 +36,18 @@ pub fn Party.relay(self, coughs: [Int?]) -> Phrase {
   whisper.retold_by(@guests[seat].interests())
 }
 
+// What the rulebook says that the message is, once it has passed one guest for each of `coughs`.
+pub spec fn Party.relayed(self, coughs: [Int?]) -> [Text] {
+  require coughs.size <= @guests.size
+
+  rulebook.relayed(@opening, @guests, coughs)
+}
+
+// Whether `coughs` has a turn for every guest, and brings `target` back to the host.
+pub spec fn Party.delivers(self, coughs: [Int?], target: [Text]) -> Bool {
+  coughs.size == @guests.size and @relayed(coughs) == target
+}
+
 spec fn Party.is_caught(self, coughs: [Int?], seat: Int, word: Int, letter: Int) -> Bool {
   require 0 <= seat < coughs.size <= @guests.size
 

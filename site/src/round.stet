@@ -5,6 +5,7 @@ import ./hearing { Whisper }
 import ./party { Coughs }
 import ./phrase { Phrase }
 import ./routes
+import ./rulebook
 
 // `done` has an item for each guest who has passed the message on, and `cough` is the one that the
 // guest who's listening now has had.
@@ -17,10 +18,15 @@ pub type Round {
   // Nobody coughs at the host.
   claim @cough is none or @done.size < @dinner.party.guests.size
 
-pub fn Round.new(take dinner: Dinner) -> Round { Round { dinner } }
+pub fn Round.new(take dinner: Dinner) -> Round {
+  claim identical(result.dinner, dinner) and result.done.is_empty() and result.cough is none
+
+  Round { dinner }
+}
 
 pub fn Round.solved(take dinner: Dinner) -> Round {
   claim result.is_delivered()
+  claim identical(result.dinner, dinner) and result.is_in_par()
 
   done = copy dinner.solution
   Round { dinner, done }
@@ -30,7 +36,11 @@ pub fn Round.solved(take dinner: Dinner) -> Round {
 pub fn Round.seat(self) -> Int { @done.size }
 
 // This is none once the message is on its way back to the host.
-pub fn Round.listener(self) -> Guest? { @dinner.party.guests.get(@seat()) }
+pub fn Round.listener(self) -> Guest? {
+  claim result == @dinner.party.guests.get(@done.size)
+
+  @dinner.party.guests.get(@seat())
+}
 
 // Returns false if this guest has had their cough already, or if it's the host who's listening.
 pub fn Round.cough_on(edit self, beat: Int) -> Bool {
@@ -43,6 +53,7 @@ pub fn Round.cough_on(edit self, beat: Int) -> Bool {
 }
 
 pub fn Round.pass_on(edit self) {
+  claim identical(@dinner, old @dinner)
   claim if old @listener() is none {
     identical(self, old self)
   } else {
@@ -58,6 +69,7 @@ pub fn Round.pass_on(edit self) {
 pub fn Round.rewind_to(edit self, seat: Int) {
   require 0 <= seat <= @done.size
 
+  claim identical(@dinner, old @dinner)
   claim @done == (old @done)[..seat] and @cough is none
 
   @done.truncate(seat)
@@ -68,6 +80,10 @@ pub fn Round.rewind_to(edit self, seat: Int) {
 pub fn Round.whisper_to(self, seat: Int) -> Whisper {
   require 0 <= seat <= @done.size
 
+  claim result.said == @dinner.party.relayed(@done[..seat])
+  claim result.pace == rulebook.pace_to(@dinner.party.guests, seat)
+  claim result.cough == (@done + [@cough])[seat]
+
   cough = if seat < @done.size { @done[seat] } else { @cough }
   Whisper { said: @dinner.party.relay(@done[..seat]), pace: @dinner.party.pace_to(seat), cough }
 }
@@ -75,6 +91,9 @@ pub fn Round.whisper_to(self, seat: Int) -> Whisper {
 pub fn Round.message(self) -> Phrase { @dinner.party.relay(@done) }
 
 pub fn Round.is_delivered(self) -> Bool {
+  // A round is won just when the message has passed every guest, and come out as the target.
+  claim result == @dinner.party.delivers(@done, @dinner.target)
+
   // Whoever repeats the chain that the target came from wins.
   claim if @done == @dinner.solution { result }
 
@@ -82,11 +101,16 @@ pub fn Round.is_delivered(self) -> Bool {
 }
 
 pub fn Round.is_in_par(self) -> Bool {
+  claim result
+    == (@is_delivered() and rulebook.cough_count(@done) <= rulebook.cough_count(@dinner.solution))
+
   @is_delivered() and routes.cough_count(@done) <= @dinner.par()
 }
 
 // There's a star for delivering the target, one for doing it in par, and one for doing it unaided.
 pub fn Round.stars(self, was_helped: Bool) -> Int {
+  claim result == if @is_delivered() { 1 + Int(@is_in_par()) + Int(not was_helped) } else { 0 }
+
   if not @is_delivered() { return 0 }
   1 + [@is_in_par(), not was_helped].count(is_earned => is_earned)
 }

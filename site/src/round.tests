@@ -16,6 +16,14 @@ test "each guest gets one cough, and the host none" {
   expect round.is_delivered()
 }
 
+test "a message that gets back as anything but the target isn't delivered, and earns no star" {
+  var round = tea()
+  if each(true, false) { expect round.cough_on(11) }
+  round.pass_on()
+  round.pass_on()
+  expect not round.is_delivered() and round.stars(false) == 0
+}
+
 test "winding back undoes a cough along with what it did" {
   var round = tea()
   _ = round.cough_on(4)

@@ -58,6 +58,8 @@ pub spec fn relayed(opening: [Text], guests: [Guest], coughs: [Int?]) -> [Text] 
   retold(guests[seat].interests(), said, pace_to(guests, seat), coughs[seat])
 }
 
+pub spec fn cough_count(coughs: [Int?]) -> Int { coughs.count(cough => cough is not none) }
+
 // A letter's place is where it stands in the phrase as that's written out.
 pub proof fn places_follow_the_spelling(said: [Text], word: Int, letter: Int) {
   require 0 <= word < said.size and 0 <= letter < said[word].size
