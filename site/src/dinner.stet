@@ -17,12 +17,16 @@ pub type Dinner {
 pub fn Dinner.new(take party: Party, take solution: Coughs) -> Dinner {
   require solution.size == party.guests.size
 
+  claim identical(result.party, party) and result.solution == solution
+
   target = party.relay(solution)
   Dinner { party, target, solution }
 }
 
 // Gives none if no chain of coughs reaches the target.
 pub fn Dinner.aiming_at(take party: Party, target: Phrase) -> Dinner? {
+  claim if result is some(dinner) { identical(dinner.party, party) and dinner.target == target }
+
   solution = try routes.shortest(party, [], target)
   Dinner(party, solution)
 }

@@ -36,6 +36,13 @@ pub fn Party.relay(self, coughs: [Int?]) -> Phrase {
   whisper.retold_by(@guests[seat].interests())
 }
 
+// What the rulebook says that the guest in `seat` passes on, if `said` is whispered to them.
+pub spec fn Party.retold_at(self, seat: Int, said: [Text], cough: Int?) -> [Text] {
+  require 0 <= seat < @guests.size
+
+  rulebook.retold(@guests[seat].interests(), said, rulebook.pace_to(@guests, seat), cough)
+}
+
 // What the rulebook says that the message is, once it has passed one guest for each of `coughs`.
 pub spec fn Party.relayed(self, coughs: [Int?]) -> [Text] {
   require coughs.size <= @guests.size

@@ -2,14 +2,43 @@
 import ./hearing { Whisper, fits, has_hole }
 import ./party { Coughs, Party }
 import ./phrase { Phrase, beat_count }
+import ./rulebook
 
 // Each message that can have got as far as some seat, with the fewest coughs that bring it about.
 type Reach = Map<Phrase, Coughs>
 
-pub fn cough_count(coughs: [Int?]) -> Int { coughs.count(cough => cough is not none) }
+// Each message in `reach` gets to `seat` by its coughs, which go on from the turns that are `done`.
+spec fn is_sound(reach: Reach, party: Party, done: [Int?], seat: Int) -> Bool {
+  require seat <= party.guests.size
+
+  every message, coughs in reach {
+    coughs.size == seat and rulebook.goes_on_from(coughs, done) and party.relayed(coughs) == message
+  }
+}
+
+// Each message in `next` is one turn on from one in `reach`.
+spec fn comes_from(next: Reach, reach: Reach, party: Party, seat: Int) -> Bool {
+  require 0 <= seat < party.guests.size
+
+  every message, coughs in next {
+    coughs.last() is some(cough) and any said, earlier in reach {
+      coughs == earlier + [cough] and message == party.retold_at(seat, said, cough)
+    }
+  }
+}
+
+pub fn cough_count(coughs: [Int?]) -> Int {
+  claim result == rulebook.cough_count(coughs)
+
+  coughs.count(cough => cough is not none)
+}
 
 // Each new message that one cough can make the guest in `seat` pass on, with its earliest beat.
 pub fn mishearings(party: Party, seat: Int, said: Phrase) -> Map<Phrase, Int> {
+  require 0 <= seat < party.guests.size
+
+  claim every retold, beat in result { retold == party.retold_at(seat, said, beat) }
+
   var found = Map<Phrase, Int>()
   var whisper = Whisper { said: copy said, pace: party.pace_to(seat) }
   for beat in 0..beat_count(said, whisper.pace) {
@@ -22,10 +51,18 @@ pub fn mishearings(party: Party, seat: Int, said: Phrase) -> Map<Phrase, Int> {
 }
 
 fn past_guest(party: Party, seat: Int, reach: Reach) -> Reach {
+  require 0 <= seat < party.guests.size
+
+  claim comes_from(result, reach, party, seat)
+
   var next = Map<Phrase, Coughs>()
   for said, coughs in reach {
+    invariant comes_from(next, reach, party, seat)
+
     keep_shorter(edit next, said, coughs + [none])
     for retold, beat in mishearings(party, seat, said) {
+      invariant comes_from(next, reach, party, seat)
+
       keep_shorter(edit next, retold, coughs + [some(beat)])
     }
   }
@@ -40,9 +77,19 @@ fn keep_shorter(edit reach: Reach, message: Phrase, take coughs: Coughs) {
 
 // Goes on from the turns that are `done` to the target, with as few coughs as it can.
 pub fn shortest(party: Party, done: [Int?], target: Phrase) -> Coughs? {
+  require done.size <= party.guests.size
+
+  claim if result is some(route) {
+    rulebook.goes_on_from(route, done) and party.delivers(route, target)
+  }
+
   var reach = Map<Phrase, Coughs>()
   reach[party.relay(done)] = done
-  for seat in done.size..party.guests.size { reach = past_guest(party, seat, reach) }
+  for seat in done.size..party.guests.size {
+    invariant is_sound(reach, party, done, seat)
+
+    reach = past_guest(party, seat, reach)
+  }
 
   reach.get(target)
 }

@@ -60,6 +60,10 @@ pub spec fn relayed(opening: [Text], guests: [Guest], coughs: [Int?]) -> [Text] 
 
 pub spec fn cough_count(coughs: [Int?]) -> Int { coughs.count(cough => cough is not none) }
 
+pub spec fn goes_on_from(coughs: [Int?], done: [Int?]) -> Bool {
+  done.size <= coughs.size and coughs[..done.size] == done
+}
+
 // A letter's place is where it stands in the phrase as that's written out.
 pub proof fn places_follow_the_spelling(said: [Text], word: Int, letter: Int) {
   require 0 <= word < said.size and 0 <= letter < said[word].size
