@@ -2,6 +2,7 @@
 import ./party { Coughs, Party }
 import ./phrase { Phrase }
 import ./routes
+import ./rulebook
 
 // A place card is made up to this many words with the guest's favorites.
 const shortest_card = 7
@@ -13,9 +14,12 @@ pub type Dinner {
   pub readonly solution: Coughs,
 }
   claim @solution.size == @party.guests.size and @party.relay(@solution) == @target
+  // No chain delivers it with fewer coughs.
+  claim @party.is_shortest(@solution, [], @target)
 
 pub fn Dinner.new(take party: Party, take solution: Coughs) -> Dinner {
   require solution.size == party.guests.size
+  proved require party.is_shortest(solution, [], party.relayed(solution))
 
   claim identical(result.party, party) and result.solution == solution
 
@@ -25,6 +29,7 @@ pub fn Dinner.new(take party: Party, take solution: Coughs) -> Dinner {
 
 // Gives none if no chain of coughs reaches the target.
 pub fn Dinner.aiming_at(take party: Party, target: Phrase) -> Dinner? {
+  claim (result is not none) == party.can_deliver([], target)
   claim if result is some(dinner) { identical(dinner.party, party) and dinner.target == target }
 
   solution = try routes.shortest(party, [], target)
@@ -32,7 +37,17 @@ pub fn Dinner.aiming_at(take party: Party, target: Phrase) -> Dinner? {
 }
 
 // The fewest coughs that deliver the target.
-pub fn Dinner.par(self) -> Int { routes.cough_count(@solution) }
+pub fn Dinner.par(self) -> Int {
+  claim any coughs: Coughs {
+    @party.delivers(coughs, @target) and rulebook.cough_count(coughs) == result
+  }
+
+  claim every coughs: Coughs {
+    if @party.delivers(coughs, @target) { result <= rulebook.cough_count(coughs) }
+  }
+
+  routes.cough_count(@solution)
+}
 
 // The words on each guest's place card, in the order of their ranking. A card has every word that
 // could fit a hole at this table, so a player needs nothing else to tell what a guest will say.

@@ -1,11 +1,34 @@
 import random
 import ./hearing { Whisper }
+import ./model
 import ./phrase { beat_count, parse, spell }
+import ./pot_luck
 import ./season
 
 test "there's no dinner for a target that's out of reach" {
   party = Party { opening: parse("take my coat"), guests: [:sailor] }
   expect Dinner.aiming_at(party, parse("take my goat")) is none
+}
+
+fn fewest_by_trying_all(dinner: Dinner) -> Int? {
+  var counts = List<Int>()
+  for (message, coughs) in model.endings(spell(dinner.party.opening), dinner.party.guests) {
+    if message == spell(dinner.target) { counts.push(coughs) }
+  }
+
+  counts.min()
+}
+
+test "par agrees with trying every cough at each of the season's tables" {
+  set_time_limit(120s)
+  dinner = season.invitations[each(0..12)].dinner()
+  expect fewest_by_trying_all(dinner) == dinner.par()
+}
+
+test "par agrees with trying every cough at pot luck tables" {
+  set_time_limit(120s)
+  dinner = pot_luck.dinner(37 * each(1..=27))
+  expect fewest_by_trying_all(dinner) == dinner.par()
 }
 
 test "a short card is made up with favorites, in their order" {

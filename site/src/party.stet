@@ -55,6 +55,22 @@ pub spec fn Party.delivers(self, coughs: [Int?], target: [Text]) -> Bool {
   coughs.size == @guests.size and @relayed(coughs) == target
 }
 
+// Whether any chain of coughs goes on from the turns that are `done` to deliver `target`.
+pub spec fn Party.can_deliver(self, done: [Int?], target: [Text]) -> Bool {
+  any route: Coughs {
+    rulebook.goes_on_from(route, done) and @delivers(route, target)
+  }
+}
+
+// Whether `route` is such a chain, and no other takes fewer coughs.
+pub spec fn Party.is_shortest(self, route: [Int?], done: [Int?], target: [Text]) -> Bool {
+  rulebook.goes_on_from(route, done) and @delivers(route, target) and every other: Coughs {
+    if rulebook.goes_on_from(other, done) and @delivers(other, target) {
+      rulebook.cough_count(route) <= rulebook.cough_count(other)
+    }
+  }
+}
+
 spec fn Party.is_caught(self, coughs: [Int?], seat: Int, word: Int, letter: Int) -> Bool {
   require 0 <= seat < coughs.size <= @guests.size
 

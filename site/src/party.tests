@@ -1,4 +1,6 @@
+import ./model
 import ./phrase { parse, spell }
+import ./season
 
 test "each guest hears what the one before passed on" {
   party = Party { opening: parse("do have a seat"), guests: [:chef, :colonel, :farmer] }
@@ -11,4 +13,19 @@ test "each guest hears what the one before passed on" {
 test "a whisper goes at its speaker's pace, and not its listener's" {
   party = Party { opening: parse("hello"), guests: [:soprano, :chef] }
   expect [party.pace_to(0), party.pace_to(1), party.pace_to(2)] == [1, 3, 2]
+}
+
+type Beat = Int where -2 <= it <= 25
+
+test "any company relays a message as the slow model does" (turns: List<(Guest, Beat?)>) {
+  for invitation in season.invitations {
+    var said = invitation.opening, pace = 1
+    for (guest, cough) in turns {
+      if cough is some(beat) { said = model.retell(guest, said, pace, beat) }
+      pace = guest.pace
+    }
+
+    party = Party { opening: parse(invitation.opening), guests: turns.map(turn => turn.0) }
+    expect spell(party.relay(turns.map(turn => turn.1.map(beat => Int(beat))))) == said
+  }
 }

@@ -29,6 +29,8 @@ pub fn is_in_flight(place: Int, beat: Int, pace: Pace) -> Bool {
 
 // The beats from the first letter's leaving to the last one's landing.
 pub fn beat_count(phrase: [Text], pace: Pace) -> Int {
+  claim result == rulebook.beat_count(phrase, pace)
+
   // A cough can catch a letter on the last of these beats, and not on the one after.
   claim if phrase.last() is some(last) {
     place = rulebook.place_of(phrase, phrase.size - 1, last.size - 1)

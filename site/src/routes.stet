@@ -4,28 +4,10 @@ import ./party { Coughs, Party }
 import ./phrase { Phrase, beat_count }
 import ./rulebook
 
+part proofs/routes
+
 // Each message that can have got as far as some seat, with the fewest coughs that bring it about.
 type Reach = Map<Phrase, Coughs>
-
-// Each message in `reach` gets to `seat` by its coughs, which go on from the turns that are `done`.
-spec fn is_sound(reach: Reach, party: Party, done: [Int?], seat: Int) -> Bool {
-  require seat <= party.guests.size
-
-  every message, coughs in reach {
-    coughs.size == seat and rulebook.goes_on_from(coughs, done) and party.relayed(coughs) == message
-  }
-}
-
-// Each message in `next` is one turn on from one in `reach`.
-spec fn comes_from(next: Reach, reach: Reach, party: Party, seat: Int) -> Bool {
-  require 0 <= seat < party.guests.size
-
-  every message, coughs in next {
-    coughs.last() is some(cough) and any said, earlier in reach {
-      coughs == earlier + [cough] and message == party.retold_at(seat, said, cough)
-    }
-  }
-}
 
 pub fn cough_count(coughs: [Int?]) -> Int {
   claim result == rulebook.cough_count(coughs)
@@ -38,13 +20,27 @@ pub fn mishearings(party: Party, seat: Int, said: Phrase) -> Map<Phrase, Int> {
   require 0 <= seat < party.guests.size
 
   claim every retold, beat in result { retold == party.retold_at(seat, said, beat) }
+  claim every beat: Int {
+    party.retold_at(seat, said, beat) == said or result.has(party.retold_at(seat, said, beat))
+  }
 
   var found = Map<Phrase, Int>()
   var whisper = Whisper { said: copy said, pace: party.pace_to(seat) }
   for beat in 0..beat_count(said, whisper.pace) {
+    invariant every earlier in 0..beat {
+      party.retold_at(seat, said, earlier) == said
+        or found.has(party.retold_at(seat, said, earlier))
+    }
+
     whisper.cough = beat
     retold = whisper.retold_by(party.guests[seat].interests())
     if retold != said and not found.has(retold) { found[retold] = beat }
+  }
+
+  prove every beat: Int {
+    0 <= beat < rulebook.beat_count(said, whisper.pace) or party.retold_at(seat, said, beat) == said
+  } by {
+    rulebook.stray_cough_is_wasted(party.guests[seat].interests(), said, whisper.pace, beat)
   }
 
   found
@@ -54,23 +50,49 @@ fn past_guest(party: Party, seat: Int, reach: Reach) -> Reach {
   require 0 <= seat < party.guests.size
 
   claim comes_from(result, reach, party, seat)
+  claim every said, coughs in reach {
+    has_each_turn(result, party, seat, said, rulebook.cough_count(coughs))
+  }
 
   var next = Map<Phrase, Coughs>()
   for said, coughs in reach {
     invariant comes_from(next, reach, party, seat)
+    invariant every message, route in reach {
+      _rest.has(message) or has_each_turn(next, party, seat, message, rulebook.cough_count(route))
+    }
 
+    spec before = next
+    spec spent = rulebook.cough_count(coughs)
     keep_shorter(edit next, said, coughs + [none])
-    for retold, beat in mishearings(party, seat, said) {
+    misheard = mishearings(party, seat, said)
+    for retold, beat in misheard {
       invariant comes_from(next, reach, party, seat)
+      invariant is_no_worse(next, before) and has_within(next, said, spent)
+      invariant every message, _ in misheard {
+        _rest.has(message) or has_within(next, message, spent + 1)
+      }
 
       keep_shorter(edit next, retold, coughs + [some(beat)])
     }
+
+    proof rulebook.stray_cough_is_wasted(
+      party.guests[seat].interests(),
+      said,
+      rulebook.pace_to(party.guests, seat),
+      none,
+    )
+    prove has_each_turn(next, party, seat, said, spent)
   }
 
   next
 }
 
 fn keep_shorter(edit reach: Reach, message: Phrase, take coughs: Coughs) {
+  claim is_no_worse(reach, old reach) and has_within(reach, message, rulebook.cough_count(coughs))
+  claim every other, route in reach {
+    (old reach).get(other) == route or (other == message and route == coughs)
+  }
+
   if reach.get(message) is some(known) and cough_count(known) <= cough_count(coughs) { return }
   reach[message] = coughs
 }
@@ -79,16 +101,18 @@ fn keep_shorter(edit reach: Reach, message: Phrase, take coughs: Coughs) {
 pub fn shortest(party: Party, done: [Int?], target: Phrase) -> Coughs? {
   require done.size <= party.guests.size
 
-  claim if result is some(route) {
-    rulebook.goes_on_from(route, done) and party.delivers(route, target)
-  }
+  claim (result is not none) == party.can_deliver(done, target)
+  claim if result is some(route) { party.is_shortest(route, done, target) }
 
   var reach = Map<Phrase, Coughs>()
   reach[party.relay(done)] = done
   for seat in done.size..party.guests.size {
     invariant is_sound(reach, party, done, seat)
+    invariant is_complete(reach, party, done, seat)
 
+    spec before = reach
     reach = past_guest(party, seat, reach)
+    proof stays_complete(reach, before, party, done, seat)
   }
 
   reach.get(target)

@@ -64,6 +64,22 @@ pub spec fn goes_on_from(coughs: [Int?], done: [Int?]) -> Bool {
   done.size <= coughs.size and coughs[..done.size] == done
 }
 
+// The beats from the first letter's leaving to the last one's landing.
+pub spec fn beat_count(said: [Text], pace: Int) -> Int { said.join(" ").size + pace - 1 }
+
+// A cough before or after those beats changes nothing, so they're all that a player needs.
+pub proof fn stray_cough_is_wasted(interests: [Text], said: [Text], pace: Int, cough: Int?) {
+  claim if not (cough is some(beat) and 0 <= beat < beat_count(said, pace)) {
+    retold(interests, said, pace, cough) == said
+  }
+
+  prove every word in 0..said.size {
+    every i in 0..said[word].size { 0 <= place_of(said, word, i) < said.join(" ").size }
+  } by {
+    places_follow_the_spelling(said, word, i)
+  }
+}
+
 // A letter's place is where it stands in the phrase as that's written out.
 pub proof fn places_follow_the_spelling(said: [Text], word: Int, letter: Int) {
   require 0 <= word < said.size and 0 <= letter < said[word].size
