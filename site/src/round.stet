@@ -117,13 +117,38 @@ pub fn Round.stars(self, was_helped: Bool) -> Int {
 
 pub type Hint = cough_on(beat: Int) | let_pass | go_back(seat: Int)
 
+// Whether the target is still in reach after the turns before `seat`.
+spec fn Round.can_win_from(self, seat: Int) -> Bool {
+  0 <= seat <= @done.size and @dinner.party.can_deliver(@done[..seat], @dinner.target)
+}
+
+// Whether this guest's turn is `cough` on some shortest way from here to the target.
+spec fn Round.is_best_move(self, cough: Int?) -> Bool {
+  any route: Coughs {
+    @dinner.party.is_shortest(route, @done, @dinner.target)
+      and (route + [none])[@done.size] == cough
+  }
+}
+
 // What to do on this guest's turn, or else the latest turn from which the target is in reach.
 pub fn Round.hint(self) -> Hint {
-  for seat in reverse 0..=@seat() {
+  claim match result {
+    :cough_on(beat) => @is_best_move(beat)
+    :let_pass => @is_best_move(none)
+    :go_back(seat) => seat < @done.size
+      and @can_win_from(seat)
+      and every later in seat + 1..=@done.size { not @can_win_from(later) }
+  }
+
+  for seat in reverse 0..@seat() + 1 {
+    invariant every later in seat..=@done.size { not @can_win_from(later) }
+
     route = routes.shortest(@dinner.party, @done[..seat], @dinner.target) else continue
     if seat < @seat() { return :go_back(seat) }
     return if route.get(seat) is some(some(beat)) { :cough_on(beat) } else { :let_pass }
   }
 
+  // The loop always returns, so a hint is always found.
+  prove false
   panic("a dinner can always be won from the start")
 }

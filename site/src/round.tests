@@ -1,4 +1,6 @@
-import ./phrase { spell }
+import random
+import ./occasion { Occasion }
+import ./phrase { beat_count, spell }
 import ./season
 
 // The Captain can turn "cold" into "hold" on beat 11, and the Bishop that into "holy" on beat 14.
@@ -43,4 +45,48 @@ test "following the hints delivers each target in par" {
   }
 
   expect round.is_delivered() and routes.cough_count(round.done) == round.dinner.par()
+}
+
+// Does as the hints say, with only the coughs that the page lets a player make.
+fn follow_hints(edit round: Round) {
+  if round.hint() is :go_back(seat) { round.rewind_to(seat) }
+  while round.listener() is not none {
+    hint = round.hint()
+    expect hint is not :go_back(_)
+    if hint is :cough_on(beat) {
+      whisper = round.whisper_to(round.seat())
+      expect 0 <= beat < beat_count(whisper.said, whisper.pace)
+      expect round.cough_on(beat)
+    }
+
+    round.pass_on()
+  }
+}
+
+test "following the hints wins in par at every pot luck table" {
+  set_time_limit(300s)
+  for number in 1..=999 {
+    var round = Round(Occasion.pot_luck(number).dinner())
+    follow_hints(edit round)
+    expect round.is_delivered() and routes.cough_count(round.done) == round.dinner.par()
+  }
+}
+
+test "the hints lead to a win after any number of turns of wrong coughs" {
+  set_time_limit(120s)
+  number = each(1..=12)
+  dinner = each(Occasion.in_season(number), Occasion.pot_luck(83 * number)).dinner()
+  var rng = random.new(number)
+  for _ in 0..5 {
+    var astray = Round(copy dinner)
+    while astray.listener() is not none {
+      // Where it can be, the cough is one that changes the message.
+      beats = routes.mishearings(dinner.party, astray.seat(), astray.message()).values()
+      expect astray.cough_on(rng.choice(beats) else 0)
+      astray.pass_on()
+      var round = copy astray
+      follow_hints(edit round)
+      expect round.is_delivered()
+    }
+  }
 }
