@@ -49,17 +49,82 @@ pub fn Dinner.par(self) -> Int {
   routes.cough_count(@solution)
 }
 
+// A card has the guest's own words in the guest's own order, and lacks none that could come up.
+pub spec fn is_card_for(words: [Text], party: Party, seat: Int) -> Bool {
+  require 0 <= seat < party.guests.size
+
+  interests = party.guests[seat].interests()
+  words == interests.filter(word => words.has(word)) and every word in interests {
+    if party.is_in_play(seat, word) { words.has(word) }
+  }
+}
+
 // The words on each guest's place card, in the order of their ranking. A card has every word that
 // could fit a hole at this table, so a player needs nothing else to tell what a guest will say.
 pub fn Dinner.cards(self) -> List<List<Text>> {
+  claim result.size == @party.guests.size
+  claim every seat, words in result { is_card_for(words, @party, seat) }
+
   in_play = routes.words_in_play(@party)
   List.filled_by(in_play.size, seat => card(@party.guests[seat].interests(), copy in_play[seat]))
 }
 
 fn card(interests: [Text], take shown: Set<Text>) -> List<Text> {
+  claim result == interests.filter(word => result.has(word))
+  claim every word in interests {
+    if (old shown).has(word) { result.has(word) }
+  }
+
   for word in interests {
     if shown.size < shortest_card { shown.add(word) }
   }
 
   interests.filter(word => shown.has(word))
+}
+
+// However the player coughs, a guest says just what their card would have them say.
+pub proof fn card_tells_all(words: List<Text>, party: Party, done: Coughs, cough: Int?) {
+  require done.size < party.guests.size and is_card_for(words, party, done.size)
+
+  spec said = party.relayed(done)
+  spec pace = rulebook.pace_to(party.guests, done.size)
+  claim rulebook.retold(words, said, pace, cough) == party.retold_at(done.size, said, cough)
+
+  interests = party.guests[done.size].interests()
+  prove every word in 0..said.size {
+    rulebook.taken_for(words, said, word, pace, cough)
+      == rulebook.taken_for(interests, said, word, pace, cough)
+  } by {
+    if rulebook.has_hole(said, word, pace, cough) {
+      prove every guess in interests {
+        if rulebook.fits(guess, said, word, pace, cough) { party.is_in_play(done.size, guess) }
+      }
+
+      first_fit_is_kept(interests, words, said, word, pace, cough)
+    }
+  }
+}
+
+proof fn first_fit_is_kept(
+  words: [Text],
+  kept: [Text],
+  said: [Text],
+  word: Int,
+  pace: Int,
+  cough: Int?,
+) {
+  require 0 <= word < said.size
+  require every guess in words {
+    if rulebook.fits(guess, said, word, pace, cough) { kept.has(guess) }
+  }
+
+  claim words
+      .filter(guess => kept.has(guess))
+      .first_where(guess => rulebook.fits(guess, said, word, pace, cough))
+    == words.first_where(guess => rulebook.fits(guess, said, word, pace, cough))
+
+  if words.size > 0 {
+    first_fit_is_kept(words[1..], kept, said, word, pace, cough)
+    filter_join(words[..1], words[1..], guess => kept.has(guess))
+  }
 }

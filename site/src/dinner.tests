@@ -37,10 +37,20 @@ test "a short card is made up with favorites, in their order" {
 }
 
 test "a guest's card is enough to tell what they'll say" {
-  dinner = season.invitations[each(0..12)].dinner()
+  try_cards(season.invitations[each(0..12)].dinner(), 60)
+}
+
+test "the cards are enough at every pot luck table too" {
+  set_time_limit(300s)
+  for number in 1..=pot_luck.table_count { try_cards(pot_luck.dinner(number), 10, seed: number) }
+}
+
+// Coughs at random, and has each guest go by their card as well as by their whole list.
+fn try_cards(dinner: Dinner, rounds: Int, seed: Int = 7) {
   (party, cards) = (dinner.party, dinner.cards())
-  var rng = random.new(7)
-  for _ in 0..60 {
+  expect cards.all(words => words.size >= 7)
+  var rng = random.new(seed)
+  for _ in 0..rounds {
     var said = party.opening
     for seat, guest in party.guests {
       pace = party.pace_to(seat)

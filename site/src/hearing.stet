@@ -27,6 +27,11 @@ pub fn Whisper.heard(self, word: Int) -> Heard {
     }
   }
 
+  claim (any letter in result { letter is none }) == rulebook.has_hole(@said, word, @pace, @cough)
+  claim every guess: Text {
+    matches(guess, result) == rulebook.fits(guess, @said, word, @pace, @cough)
+  }
+
   start = start_of(@said, word)
   letters = @said[word]
   List.filled_by(letters.size, i => if @is_blotted(start + i) { none } else { some(letters[i]) })
@@ -34,10 +39,12 @@ pub fn Whisper.heard(self, word: Int) -> Heard {
 
 pub fn has_hole(heard: [u8?]) -> Bool { heard.any(letter => letter is none) }
 
+pub spec fn matches(word: Str, heard: [u8?]) -> Bool {
+  word.size == heard.size and every i in 0..heard.size { heard[i] is none or heard[i] == word[i] }
+}
+
 pub fn fits(word: Str, heard: [u8?]) -> Bool {
-  claim result
-    == (word.size == heard.size
-      and every i in 0..heard.size { heard[i] is none or heard[i] == word[i] })
+  claim result == matches(word, heard)
 
   if word.size != heard.size { return false }
   for i, letter in heard {

@@ -71,6 +71,17 @@ pub spec fn Party.is_shortest(self, route: [Int?], done: [Int?], target: [Text])
   }
 }
 
+// Whether some way of coughing gives the guest in `seat` a hole that `guess` fits.
+pub spec fn Party.is_in_play(self, seat: Int, guess: Text) -> Bool {
+  require 0 <= seat < @guests.size
+
+  any done: Coughs {
+    done.size == seat and any beat: Int {
+      rulebook.fits_a_hole(guess, @relayed(done), rulebook.pace_to(@guests, seat), beat)
+    }
+  }
+}
+
 spec fn Party.is_caught(self, coughs: [Int?], seat: Int, word: Int, letter: Int) -> Bool {
   require 0 <= seat < coughs.size <= @guests.size
 

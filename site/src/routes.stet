@@ -118,30 +118,72 @@ pub fn shortest(party: Party, done: [Int?], target: Phrase) -> Coughs? {
   reach.get(target)
 }
 
+spec fn has_words_in_play(words: Set<Text>, party: Party, seat: Int) -> Bool {
+  require 0 <= seat < party.guests.size
+
+  every word in party.guests[seat].interests() {
+    if party.is_in_play(seat, word) { words.has(word) }
+  }
+}
+
 // For each guest, their words that fit some hole that could reach them, however the player coughs.
 pub fn words_in_play(party: Party) -> List<Set<Text>> {
+  claim result.size == party.guests.size
+  claim every seat, words in result { has_words_in_play(words, party, seat) }
+
   var in_play = List<Set<Text>>()
   var reach = Map<Phrase, Coughs>()
   reach[party.opening] = []
   for seat, guest in party.guests {
+    invariant in_play.size == seat and is_complete(reach, party, [], max(seat - 1, 0))
+    invariant every earlier, found in in_play { has_words_in_play(found, party, earlier) }
+
+    spec before = reach
     if seat > 0 { reach = past_guest(party, seat - 1, reach) }
+    proof if seat > 0 { stays_complete(reach, before, party, [], seat - 1) }
     holed = holed_words(party, seat, reach)
-    in_play.push(Set.of(guest.interests().filter(word => holed.any(heard => fits(word, heard)))))
+    proof holes_are_all_found(holed, reach, party, seat)
+    words = Set.of(guest.interests().filter(word => holed.any(heard => fits(word, heard))))
+    prove has_words_in_play(words, party, seat)
+    in_play.push(words)
   }
 
   in_play
 }
 
 fn holed_words(party: Party, seat: Int, reach: Reach) -> Set<hearing.Heard> {
+  require 0 <= seat < party.guests.size
+
+  spec pace = rulebook.pace_to(party.guests, seat)
+  claim every said, _ in reach {
+    every beat: Int { has_holes_of(result, said, pace, beat) }
+  }
+
   var holed = Set<hearing.Heard>()
   for said, _ in reach {
+    invariant every message, _ in reach {
+      _rest.has(message) or every beat: Int { has_holes_of(holed, message, pace, beat) }
+    }
+
+    spec before_message = holed
     var whisper = Whisper { said, pace: party.pace_to(seat) }
     for beat in 0..beat_count(said, whisper.pace) {
+      invariant every heard in before_message { holed.has(heard) }
+      invariant every earlier in 0..beat { has_holes_of(holed, said, pace, earlier) }
+
+      spec before_beat = holed
       whisper.cough = beat
       for word in 0..said.size {
+        invariant every heard in before_beat { holed.has(heard) }
+        invariant every earlier in 0..word { has_hole_of(holed, said, earlier, pace, beat) }
+
         heard = whisper.heard(word)
         if has_hole(heard) { holed.add(heard) }
       }
+    }
+
+    prove every beat: Int { has_holes_of(holed, said, pace, beat) } by {
+      rulebook.stray_cough_is_wasted([], said, pace, beat)
     }
   }
 

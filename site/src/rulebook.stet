@@ -23,6 +23,19 @@ pub spec fn fits(guess: Text, said: [Text], word: Int, pace: Int, cough: Int?) -
   }
 }
 
+pub spec fn has_hole(said: [Text], word: Int, pace: Int, cough: Int?) -> Bool {
+  require 0 <= word < said.size
+
+  any i in 0..said[word].size { is_caught(place_of(said, word, i), pace, cough) }
+}
+
+// Whether a guess fits some word that the cough makes a hole in.
+pub spec fn fits_a_hole(guess: Text, said: [Text], pace: Int, cough: Int?) -> Bool {
+  any word in 0..said.size {
+    has_hole(said, word, pace, cough) and fits(guess, said, word, pace, cough)
+  }
+}
+
 // A listener takes a word for the first of theirs that fits, or else for what it really was.
 pub spec fn taken_for(interests: [Text], said: [Text], word: Int, pace: Int, cough: Int?) -> Text {
   require 0 <= word < said.size
@@ -71,6 +84,7 @@ pub spec fn beat_count(said: [Text], pace: Int) -> Int { said.join(" ").size + p
 pub proof fn stray_cough_is_wasted(interests: [Text], said: [Text], pace: Int, cough: Int?) {
   claim if not (cough is some(beat) and 0 <= beat < beat_count(said, pace)) {
     retold(interests, said, pace, cough) == said
+      and every word in 0..said.size { not has_hole(said, word, pace, cough) }
   }
 
   prove every word in 0..said.size {
