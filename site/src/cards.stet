@@ -1,12 +1,10 @@
 // The guests' place cards, from which the player plans the coughs.
 import ./guests { Guest }
-import ./hearing
 import ./narration
 import ./play
 import ./scene/costumes
 import ./scene/figure { Cameo }
-
-type Standing = idle | outranked | chosen
+import ./standings { Standing }
 
 pub view Cards() {
   task follow_whisper {
@@ -34,27 +32,13 @@ pub view Cards() {
 }
 
 // The words that fitted a hole on this guest's turn, once they've made up their mind.
-fn standings(seat: Int) -> Map<Text, Standing> {
-  var found = Map<Text, Standing>()
-  if seat > play.seat or (seat == play.seat and play.phase != :decided) { return found }
-  whisper = play.round.whisper_to(seat)
-  for w in 0..whisper.said.size {
-    heard = whisper.heard(w)
-    if not hearing.has_hole(heard) { continue }
-    for rank, word in play.cards[seat].filter(word => hearing.fits(word, heard)) {
-      if rank == 0 {
-        found[word] = :chosen
-      } else if not found.has(word) {
-        found[word] = :outranked
-      }
-    }
-  }
-
-  found
+fn standings_at(seat: Int) -> Map<Text, Standing> {
+  if seat > play.seat or (seat == play.seat and play.phase != :decided) { return Map() }
+  standings.of(play.round.whisper_to(seat), play.cards[seat])
 }
 
 view Card(seat: Int, guest: Guest) {
-  live fitted = standings(seat)
+  live fitted = standings_at(seat)
   live is_current = seat == play.seat
 
   <li

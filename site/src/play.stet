@@ -48,14 +48,7 @@ pub live listener = people.in_chair(@party, @seat + 1)
 pub live whisper = @round.whisper_to(@seat)
 pub live beat = @clock.floor().to_int() else panic("the clock is always a small number")
 pub live beat_count = phrase.beat_count(@whisper.said, @whisper.pace)
-
-// What the listener will pass on.
-pub live retold = if @round.listener() is some(guest) {
-  @whisper.retold_by(guest.interests())
-} else {
-  @whisper.said
-}
-
+pub live retold = @round.retold()
 pub live holes = tiles.holes(@whisper, @retold)
 
 pub live stars = @round.stars(@was_helped)

@@ -88,7 +88,20 @@ pub fn Round.whisper_to(self, seat: Int) -> Whisper {
   Whisper { said: @dinner.party.relay(@done[..seat]), pace: @dinner.party.pace_to(seat), cough }
 }
 
-pub fn Round.message(self) -> Phrase { @dinner.party.relay(@done) }
+pub fn Round.message(self) -> Phrase {
+  claim result == @dinner.party.relayed(@done)
+
+  @dinner.party.relay(@done)
+}
+
+// What the listener will pass on.
+pub fn Round.retold(self) -> Phrase {
+  // It's what the message will be after `pass_on`.
+  claim result == @dinner.party.relayed(if @listener() is none { @done } else { @done + [@cough] })
+
+  whisper = @whisper_to(@seat())
+  if @listener() is some(guest) { whisper.retold_by(guest.interests()) } else { whisper.said }
+}
 
 pub fn Round.is_delivered(self) -> Bool {
   // A round is won just when the message has passed every guest, and come out as the target.
