@@ -9,10 +9,14 @@ import ./outcome { Outcome }
 import ./phrase
 import ./play
 import ./ribbon { Ribbon }
+import ./round { Round }
 import ./scene/stage { Stage }
 import ./toolbar { Toolbar }
 
 const config = site.Config { base: "./" }
+
+// No handler or task gets round `play.cough`, which coughs on the beat that's drawn.
+claim never uses Round.cough_on except [play.cough]
 
 // Space coughs wherever the focus is. Between whispers, it's left to a button that has the focus.
 fn press_space(event: KeyEvent) {

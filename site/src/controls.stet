@@ -66,7 +66,7 @@ pub view Controls() {
 }
 
 view Scrubber() {
-  live flying = tiles.spell(tiles.in_flight(play.whisper, play.beat))
+  live flying = tiles.spell(play.in_the_air)
 
   <input
     type="range"

@@ -49,6 +49,7 @@ pub live whisper = @round.whisper_to(@seat)
 pub live beat = @clock.floor().to_int() else panic("the clock is always a small number")
 pub live beat_count = phrase.beat_count(@whisper.said, @whisper.pace)
 pub live retold = @round.retold()
+pub live in_the_air = tiles.in_flight(@whisper, @beat)
 pub live holes = tiles.holes(@whisper, @retold)
 
 pub live stars = @round.stars(@was_helped)
@@ -68,6 +69,23 @@ live is_hurried = if @round.cough is some(cough) {
 } else {
   not @has_cough_left
 }
+
+// A turn begins with no cough, and nobody puzzles without one.
+tested claim if @phase == :waiting { @round.cough is none and @round.listener() is not none }
+tested claim if @phase == :puzzling { @round.cough is not none }
+
+// The chain isn't revealed until the message has passed every guest.
+tested claim if @phase == :over { @round.listener() is none }
+
+// A cough is on a beat that its whisper has reached, and on that beat it blots what's in the air.
+tested claim if @round.cough is some(cough) { 0 <= cough <= @beat and cough < @beat_count }
+
+tested claim if @round.cough == @beat {
+  tiles.of(@whisper).flat_map(word => word.filter(tile => tile.is_blotted)) == @in_the_air
+}
+
+// A guest is seen to say just what will go on round the table.
+tested claim if @phase == :decided { @retold == @party.relay(@round.done + [@round.cough]) }
 
 task follow_address {
   restart on @asked_for
@@ -172,7 +190,7 @@ task voice_letters {
   restart on @beat
 
   if @is_hurried { return }
-  for tile in tiles.in_flight(@whisper, @beat) {
+  for tile in @in_the_air {
     if tile.place == @beat { sound.whisper(tile.letter) }
   }
 }

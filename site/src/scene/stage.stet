@@ -85,9 +85,7 @@ view TurningTable() {
 }
 
 view Flight() {
-  live letters = tiles.in_flight(play.whisper, play.beat)
-
-  for tile in @letters {
+  for tile in play.in_the_air {
     <FlyingLetter tile={tile} share={(play.clock - F64(tile.place)) / F64(play.whisper.pace)}/>
   }
 }
