@@ -96,15 +96,12 @@ pub proof fn card_tells_all(words: List<Text>, party: Party, done: Coughs, cough
       == rulebook.taken_for(interests, said, word, pace, cough)
   } by {
     if rulebook.has_hole(said, word, pace, cough) {
-      prove every guess in interests {
-        if rulebook.fits(guess, said, word, pace, cough) { party.is_in_play(done.size, guess) }
-      }
-
       first_fit_is_kept(interests, words, said, word, pace, cough)
     }
   }
 }
 
+// Leaving out words that don't fit can't change which is the first that does.
 proof fn first_fit_is_kept(
   words: [Text],
   kept: [Text],
@@ -123,8 +120,5 @@ proof fn first_fit_is_kept(
       .first_where(guess => rulebook.fits(guess, said, word, pace, cough))
     == words.first_where(guess => rulebook.fits(guess, said, word, pace, cough))
 
-  if words.size > 0 {
-    first_fit_is_kept(words[1..], kept, said, word, pace, cough)
-    filter_join(words[..1], words[1..], guess => kept.has(guess))
-  }
+  if words.size > 0 { first_fit_is_kept(words[1..], kept, said, word, pace, cough) }
 }

@@ -37,6 +37,5 @@ pub fn beat_count(phrase: [Text], pace: Pace) -> Int {
     result == place + pace
   }
 
-  proof rulebook.spelling_size(phrase)
   spell(phrase).size + pace - 1
 }

@@ -87,6 +87,7 @@ pub proof fn stray_cough_is_wasted(interests: [Text], said: [Text], pace: Int, c
       and every word in 0..said.size { not has_hole(said, word, pace, cough) }
   }
 
+  // Every letter's place is within the phrase, so such a cough catches none.
   prove every word in 0..said.size {
     every i in 0..said[word].size { 0 <= place_of(said, word, i) < said.join(" ").size }
   } by {
@@ -101,14 +102,7 @@ pub proof fn places_follow_the_spelling(said: [Text], word: Int, letter: Int) {
   spec place = place_of(said, word, letter)
   claim 0 <= place < said.join(" ").size and said.join(" ")[place] == said[word][letter]
 
-  spelling_size(said[..said.size - 1])
   if word < said.size - 1 {
     places_follow_the_spelling(said[..said.size - 1], word, letter)
   }
-}
-
-pub proof fn spelling_size(said: [Text]) {
-  claim if said.size > 0 { said.join(" ").size == place_of(said, said.size, 0) - 1 }
-
-  if said.size > 1 { spelling_size(said[..said.size - 1]) }
 }

@@ -39,10 +39,6 @@ pub fn of(whisper: Whisper, card: [Text]) -> Map<Text, Standing> {
     heard = whisper.heard(w)
     if not hearing.has_hole(heard) { continue }
     fitting = card.filter(word => hearing.fits(word, heard))
-    prove every word: Text {
-      fitting.has(word)
-        == (card.has(word) and rulebook.fits(word, whisper.said, w, whisper.pace, whisper.cough))
-    }
 
     prove (fitting.first() else whisper.said[w])
       == rulebook.taken_for(card, whisper.said, w, whisper.pace, whisper.cough)

@@ -58,6 +58,7 @@ proof fn stays_complete(next: Reach, reach: Reach, party: Party, done: [Int?], s
 
   claim is_complete(next, party, done, seat + 1)
 
+  // A chain is a shorter one, which `reach` has matched, and then one more turn.
   prove every coughs: Coughs {
     if coughs.size == seat + 1 and rulebook.goes_on_from(coughs, done) {
       has_within(next, party.relayed(coughs), rulebook.cough_count(coughs))
