@@ -23,6 +23,15 @@ test "a hint says to let it pass, where to cough, or how far to go back" {
   expect tab.texts(css("#current-card h3")) == ["Colonel Blast"]
 }
 
+test "a hint names the turn that went wrong, even if that was several guests ago" {
+  tab = open("/?dinner=3")
+  let_pass(tab)
+  let_pass(tab)
+  wait_for(tab, "Start the whisper")
+  tab.click("Hint")
+  expect tab.is_visible("The target is out of reach now. Go back to Judge Gavel.")
+}
+
 test "going back at any point after a cough undoes it, and nothing happens later" {
   tab = open("/?dinner=2")
   expect tab.is_disabled("Go back")

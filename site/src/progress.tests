@@ -57,3 +57,33 @@ test "a miss earns nothing, and seeing the answer counts as help until the dinne
   deliver_boat(tab)
   expect stars_in(tab, ".verdict") == "3 of 3 stars"
 }
+
+test "a win at one dinner leaves the stars of the others alone" {
+  tab = open("/")
+  deliver_boat(tab)
+  tab.click("Next dinner")
+  tab.click("Hint")
+  cough_over(tab, "c")
+  cough_over(tab, "d")
+  wait_for(tab, "Delivered!")
+  tab.reload()
+  tab.click("Dinners")
+  expect tab.is_visible("5 of 36 stars")
+  expect stars_in(tab, ".invitation:first-child") == "3 of 3 stars"
+  expect stars_in(tab, ".invitation:nth-child(2)") == "2 of 3 stars"
+}
+
+test "a pot luck table can be won, and adds nothing to the season's stars" {
+  tab = open("/?table=1")
+  tab.type("Tempo", "By hand")
+  let_pass(tab)
+  for beat in [12, 11, 5] {
+    wait_for(tab, "Start the whisper")
+    tab.type("Move the letters", "{beat}")
+    tab.press("space")
+  }
+
+  wait_for(tab, "3 coughs, with no help. Par is 3.")
+  tab.click("Dinners")
+  expect tab.is_visible("0 of 36 stars")
+}
