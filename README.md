@@ -24,27 +24,50 @@ season's stars and your settings are kept in the browser.
 
 ## The rules that it keeps
 
-These are proved, for calls that return.
+rulebook.stet writes the rules out plainly, and the game's code is proved to follow them at a table
+of any size. The proofs are for calls that return.
 
 - **A cough blots out the letters that are in flight on its beat, and no others** (hearing.stet).
-  Counting where each word starts is only tested.
+  The letters leave one a beat, as the phrase is spelled (phrase.stet, rulebook.stet). The list of
+  letters to draw in the air has just those that a cough on that beat would blot (tiles.stet).
 - **Letters that were heard clearly never change,** in one whisper (hearing.stet) or all the way
   round the table (party.stet).
-- **A listener picks the highest-ranked word that fits what they heard** (hearing.stet). That
-  depends on nothing but the whisper and their list, so it's the same every time. That each guest
-  is given their own list, and the speaker's pace, is only tested.
-- **A second cough at the same guest is refused,** and a first one is accepted (round.stet).
-- **Every target comes from a chain of coughs that works at that table** (dinner.stet), and a round
-  that repeats the chain is won (round.stet).
+- **Each guest picks the highest-ranked word that fits what they heard,** from their own list, on
+  what the one before said, at that speaker's pace (party.stet). It depends on nothing else, so it's
+  the same every time.
+- **What a guest says is worked out alike everywhere.** The words for their bubble (round.stet,
+  tiles.stet) and those marked as chosen on their card (standings.stet) are the ones that go on
+  round the table.
+- **A second cough at the same guest is refused,** and a first one is accepted. Coughing, passing
+  the message on and going back never change the dinner (round.stet).
+- **Every target comes from a chain of coughs that works at that table.** A dinner has the party and
+  the target that were asked for, and is only refused if there's no such chain (dinner.stet).
+- **A round is won just when the target gets back to the host.** That earns a star, with one more
+  for par and one for having had no help (round.stet).
+- **Par is the fewest coughs that will do** (dinner.stet, routes.stet).
+- **A hint gives the next move of a shortest way to the target** from the turns that are done. If
+  there's none, it names the latest turn from which there is one (round.stet).
+- **A place card is enough to tell what its guest will say,** however the player coughs. It has only
+  their words, in their order, with every one that could fit a hole at that table (dinner.stet).
 
-These are only tested.
+The proofs stop where the page's vars and views begin. The compiler checks that only `play.cough`
+asks a round for a cough (app.stet). These are only tested.
 
-- Each of the season's targets can be reached, and each pot luck number gives a dinner.
-- Par is the fewest coughs that will do, which is compared with trying every cough at two small
-  tables. Following the hints wins each of the season's dinners in par.
-- A place card has enough of a guest's words to tell what they'll say at that table.
-- All that the page shows and does: that a press coughs on the beat that's drawn, the cards, the
-  chain, the stars and what's saved.
+- That the page gives those rules the right values, and draws their answers. The tests press on
+  every beat of a message at each pace, and see that the letters drawn in the air are the ones
+  blotted. They also compare the bubble, the cards and the chain with a slow model, at a table of
+  six.
+- The `tested claim`s in play.stet, such as that the chain isn't revealed early. They're checked
+  after each event of each page test, and not in a release.
+- That the rulebook means what the brief does. The slow model (model.tests) shares only the guests
+  with it, and agrees with the game on generated chains, and on par at each of the season's dinners
+  and 27 pot luck tables.
+- Reading the guests' words and the season's phrases from their text, and keeping the cards short.
+- That each of the season's targets can be reached, and each pot luck number gives a dinner.
+- That each pot luck number still gives the opening, guests, target and par that it always has.
+  pot_luck.tests keeps a digest of all 999, so an edit to a word list that changes one fails it.
+- The rest of what the page shows and does: the question marks in a blotted word, the narration,
+  what counts as help, and what's saved.
 
 One test plays with the sound on, but none checks how it sounds.
 
@@ -65,8 +88,10 @@ It's all in site/src.
 | | |
 |-|-|
 | The rules | phrase, hearing, party, dinner and round |
+| What they're proved against | rulebook, with the search's proof in proofs/ |
 | The puzzles | guests, season, pot_luck and occasion, with the search in routes |
 | The state | play, progress and preferences |
+| What to show | tiles and standings |
 | The picture | scene/ |
 | The rest of the page | app, and the views that it imports |
 
