@@ -43,3 +43,18 @@ test "the sound stays off once it's been turned off" {
   tab.reload()
   expect tab.attribute("Sound", "aria-pressed") == "false"
 }
+
+test "straight after choosing By hand, an arrow key moves the letters and not the tempo" {
+  tab = open("/")
+  tab.type("Tempo", "By hand")
+  expect tab.is_focused("Tempo")
+  tab.press("right")
+  expect tab.value("Tempo") == "by_hand" and in_flight(tab) == "t"
+}
+
+test "the space bar starts the whisper from the tempo menu or the slider" {
+  tab = open("/")
+  tab.type("Tempo", "By hand")
+  tab.press_in(each("Tempo", "Move the letters"), "space")
+  expect in_flight(tab) == "t"
+}
