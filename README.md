@@ -18,6 +18,9 @@ or Space to start a whisper, and again to cough. P lets a whisper pass, B goes b
 gives a hint. With the tempo set to "By hand", the letters wait for a slider or the arrow keys.
 When the message is back with the host, the whole chain is revealed.
 
+Those keys work wherever the focus is, even in the tempo menu, which is left Up and Down. But
+between whispers, Space presses a button that has the focus.
+
 There's a season of twelve dinners, and 999 pot luck tables that are made up from their numbers,
 some of which share a target. Each has its own address, such as `?dinner=7` or `?table=41`. The
 season's stars and your settings are kept in the browser.

@@ -18,19 +18,18 @@ const config = site.Config { base: "./" }
 // No handler or task gets round `play.cough`, which coughs on the beat that's drawn.
 claim never uses Round.cough_on except [play.cough]
 
-// Space coughs wherever the focus is. Between whispers, it's left to a button that has the focus.
-fn press_space(event: KeyEvent) {
-  if play.phase != :whispering and not event.target_is_self { return }
-  event.prevent_default()
-  if not event.repeat { controls.press_main() }
-}
-
 view Page() {
   var listener = shortcuts.Listener()
 
   fn press_key(event: KeyEvent) {
-    if event.key == " " { press_space(event) }
-    if @listener.press(event, controls.commands) is some(command) { controls.run(command) }
+    // Space coughs wherever the focus is. Between whispers, it's left to the control that has it.
+    if event.key == " " and (play.phase == :whispering or event.target_is_self) {
+      controls.press_space(event)
+    }
+
+    // The tempo menu counts as a text field, and would keep these keys, though it takes no typing.
+    key = KeyEvent { ..event, in_text_field: false }
+    if @listener.press(key, controls.commands) is some(command) { controls.run(command) }
   }
 
   <div class="app dark" on.keydown={press_key(event)}>

@@ -34,6 +34,16 @@ pub fn press_main() {
   refocus()
 }
 
+// A control that isn't a button passes Space on to this.
+pub fn press_space(event: KeyEvent) {
+  if play.phase == :over { return }
+  event.prevent_default()
+
+  // The page would hear the press that started a whisper too, and take it for a cough.
+  event.stop_propagation()
+  if not event.repeat { press_main() }
+}
+
 // The space bar works the main button, so the others hand the focus back to that.
 pub fn refocus() {
   if play.phase != :over { Window.focus("main-button") }
@@ -77,6 +87,7 @@ view Scrubber() {
     value={play.beat.clamp(0, play.beat_count - 1)}
     disabled={not play.has_cough_left}
     on.input={play.move_by_hand(value)}
+    on.keydown.space={press_space(event)}
     // The slider has its own use for the arrow keys, so they aren't taken as commands.
     on.keydown={if event.key.starts_with("Arrow") { event.stop_propagation() }}
   />

@@ -58,3 +58,12 @@ test "the space bar starts the whisper from the tempo menu or the slider" {
   tab.press_in(each("Tempo", "Move the letters"), "space")
   expect in_flight(tab) == "t"
 }
+
+test "the up and down keys still work the tempo menu" {
+  tab = open("/")
+  tab.press_in("Tempo", "up")
+  expect tab.value("Tempo") == "by_hand"
+  tab.press("down")
+  tab.press("down")
+  expect tab.value("Tempo") == "lively" and tab.is_visible("Start the whisper")
+}

@@ -20,7 +20,11 @@ pub view Toolbar() {
   <div class="toolbar">
     <label>
       <span>"Tempo"</span>
-      <select value={preferences.tempo} on.change={preferences.set_tempo(value)}>
+      <select
+        value={preferences.tempo}
+        on.change={preferences.set_tempo(value)}
+        on.keydown.space={controls.press_space(event)}
+      >
         for tempo in Tempo.all { <option value={tempo.name}>{tempo.label}</option> }
       </select>
     </label>
