@@ -18,3 +18,13 @@ test "the view turns so that the letters fly from the speaker to the listener" w
   wait(2s)
   expect coats(tab) == [white, red]
 }
+
+test "a guest's bubble shows on a phone that's turned on its side" with test_tabs {
+  set_time_limit(120s)
+  tab = open("/")
+  tab.set_reduced_motion(true)
+  tab.resize(844, 390)
+  butler.cough_over(tab, "c")
+  butler.wait_for_bubble(tab, "?oat")
+  expect tab.bounding_box(css(".bubble")).y >= tab.bounding_box(css(".stage")).y
+}
