@@ -28,3 +28,39 @@ test "a guest's bubble shows on a phone that's turned on its side" with test_tab
   butler.wait_for_bubble(tab, "?oat")
   expect tab.bounding_box(css(".bubble")).y >= tab.bounding_box(css(".stage")).y
 }
+
+// The picture is cropped to fill its space. These widths fall on both sides of the one at which
+// the cards move beside it.
+fn expect_no_writing_is_cropped(tab: BrowserTab) {
+  for width in [320, 390, 667, 895, 896, 1320, 1920] {
+    for height in [320, 600, 1400] {
+      tab.resize(width, height)
+      frame = tab.bounding_box(css(".stage"))
+      for box in tab.bounding_boxes(css(".stage text")) {
+        expect frame.x <= box.x and box.x + box.width <= frame.x + frame.width
+        expect frame.y <= box.y and box.y + box.height <= frame.y + frame.height
+      }
+    }
+  }
+}
+
+test "all the writing in the picture shows, in a window of any shape" with test_tabs {
+  set_time_limit(240s)
+
+  // This dinner has the longest message, and the slider leaves the picture the least room.
+  tab = open("/?dinner=4")
+  tab.set_reduced_motion(true)
+  tab.type("Tempo", "By hand")
+  expect tab.texts(css(".stage text")) == ["You"]
+  expect_no_writing_is_cropped(tab)
+  let_pass(tab)
+  wait_for(tab, "Start the whisper")
+  tab.type("Move the letters", "6")
+  tab.press("space")
+  expect tab.texts(css(".stage text")) == ["Ahem!", "?", "?"]
+  expect_no_writing_is_cropped(tab)
+  for text in ["c??", "the cow is in the lane?"] {
+    butler.wait_for_bubble(tab, text)
+    expect_no_writing_is_cropped(tab)
+  }
+}
