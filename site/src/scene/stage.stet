@@ -39,7 +39,8 @@ pub view Stage() {
   <svg
     class="stage"
     viewBox="-900 0 1800 540"
-    preserveAspectRatio="xMidYMid slice"
+    // A low window crops the near side of the table, and not the bubbles at the top.
+    preserveAspectRatio="xMidYMin slice"
     role="img"
     aria-label="The butler stands between {play.speaker.title()} and {play.listener.title()}"
   >
