@@ -11,6 +11,20 @@ It's written in Stet, whose pages are experimental, and has only been tried in C
     stet prove          # proves the claims
     stet release        # writes the site to site/dist
 
+## Questions for the owner
+
+- **Should help be remembered?** A hint or a look at the answer is forgotten on a reload, or when
+  the dinner is picked again, so the same moves then earn the star for no help. Saving it would
+  close that, but one hint would then cost that star for good.
+- **Should the 299 pot luck tables that repeat another be replaced?** That would change the dinner
+  behind addresses that players may have shared.
+- **May a cough blot more than one letter?** The brief says both "one letter at a time" and
+  "whichever letters are in flight". Here it can blot two or three, and the season relies on that.
+- **Should a double click on "Start the whisper" be ignored by hand?** There the first letter is in
+  the air at once, so the second click coughs over it. Going back undoes that. A delay would stop
+  it, but would also drop a quick cough that was meant.
+- **Should a mistyped address say so?** One such as `?table=1000` just opens the season.
+
 ## How to play
 
 Read the place cards, which list each guest's words with the favorite first. Press the big button
@@ -18,11 +32,11 @@ or Space to start a whisper, and again to cough. P lets a whisper pass, B goes b
 gives a hint. With the tempo set to "By hand", the letters wait for a slider or the arrow keys.
 When the message is back with the host, the whole chain is revealed.
 
-Those keys work wherever the focus is, even in the tempo menu, which is left Up and Down. But
-between whispers, Space presses a button that has the focus.
+Outside a dialog, those keys work wherever the focus is, so use Up and Down in the tempo menu.
+The exception is that between whispers, Space presses any button that has the focus.
 
 There's a season of twelve dinners, and 999 pot luck tables that are made up from their numbers,
-some of which share a target. Each has its own address, such as `?dinner=7` or `?table=41`. The
+of which 700 are different. Each has its own address, such as `?dinner=7` or `?table=41`. The
 season's stars and your settings are kept in the browser.
 
 ## The rules that it keeps
@@ -69,6 +83,7 @@ asks a round for a cough (app.stet). These are only tested.
 - That each of the season's targets can be reached, and each pot luck number gives a dinner.
 - That each pot luck number still gives the opening, guests, target and par that it always has.
   pot_luck.tests keeps a digest of all 999, so an edit to a word list that changes one fails it.
+- That the keys work from every control, and that no window crops the writing in the picture.
 - The rest of what the page shows and does: the question marks in a blotted word, the narration,
   what counts as help, and what's saved.
 
