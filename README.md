@@ -11,20 +11,6 @@ It's written in Stet, whose pages are experimental, and has only been tried in C
     stet prove          # proves the claims
     stet release        # writes the site to site/dist
 
-## Questions for the owner
-
-- **Should help be remembered?** A hint or a look at the answer is forgotten on a reload, or when
-  the dinner is picked again, so the same moves then earn the star for no help. Saving it would
-  close that, but one hint would then cost that star for good.
-- **Should the 299 pot luck tables that repeat another be replaced?** That would change the dinner
-  behind addresses that players may have shared.
-- **May a cough blot more than one letter?** The brief says both "one letter at a time" and
-  "whichever letters are in flight". Here it can blot two or three, and the season relies on that.
-- **Should a double click on "Start the whisper" be ignored by hand?** There the first letter is in
-  the air at once, so the second click coughs over it. Going back undoes that. A delay would stop
-  it, but would also drop a quick cough that was meant.
-- **Should a mistyped address say so?** One such as `?table=1000` just opens the season.
-
 ## How to play
 
 Read the place cards, which list each guest's words with the favorite first. Press the big button
@@ -89,15 +75,21 @@ asks a round for a cough (app.stet). These are only tested.
 
 One test plays with the sound on, but none checks how it sounds.
 
-## Where the brief was silent
+## Its other rules
 
 - The host starts the message, and can't be coughed at when it comes back.
-- The host and five of the guests whisper one letter at a time. Five have two letters in the air at
-  once, and Dame Aria has three. The gap between words takes a beat, as a letter does.
-- A guest with no word that fits works out what was really said, so the cough is wasted.
+- A cough blots every letter in flight, which is one to three by the speaker's pace. The host and
+  five of the guests whisper one letter at a time. Five have two letters in the air at once, and
+  Dame Aria has three. The gap between words takes a beat, as a letter does.
+- A guest with no word that fits says the real one, so the cough is wasted.
 - The whisper waits before each guest, to give time to plan.
 - Going back is free. It undoes a cough along with what it did, so a chain never has two for one
   guest.
+- Help, which is a hint or a look at the answer, counts for one sitting. Going back, "Try again" and
+  replaying from a guest stay in that sitting. A reload, or picking the dinner again, begins a new
+  one with no help counted. The game can't know what a player remembers, so the star for no help
+  only says that there was none in that sitting.
+- The 299 pot luck tables that repeat another stay, since a shared address must keep its dinner.
 
 ## The code
 

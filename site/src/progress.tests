@@ -87,3 +87,21 @@ test "a pot luck table can be won, and adds nothing to the season's stars" {
   tab.click("Dinners")
   expect tab.is_visible("0 of 36 stars")
 }
+
+test "help counts for the whole of a sitting, and a reload begins a new one" {
+  tab = open("/?dinner=1")
+  tab.click("Hint")
+  tab.click("Start the whisper")
+  tab.click("Go back")
+  for again in ["Try again", "Replay from Captain Brine", "Try again"] {
+    deliver_boat(tab)
+    expect stars_in(tab, ".verdict") == "2 of 3 stars"
+    expect tab.is_visible("1 cough, with help. Par is 1.")
+    tab.click(again)
+  }
+
+  tab.reload()
+  deliver_boat(tab)
+  expect stars_in(tab, ".verdict") == "3 of 3 stars"
+  expect tab.is_visible("1 cough, with no help. Par is 1.")
+}
