@@ -1,6 +1,8 @@
 // A phone on its side shows all that a turn needs, with no scrolling.
-import test_tabs { BoundingBox, BrowserTab, css, open_blank_tab }
+import test_tabs { BoundingBox, BrowserTab, css, open_blank_tab, wait }
 import ./butler { wait_for, wait_for_bubble }
+import ./occasion { Occasion }
+import ./phrase
 
 with test_tabs
 
@@ -22,14 +24,34 @@ fn is_inside(box: BoundingBox, frame: BoundingBox) -> Bool {
     and box.y + box.height <= frame.y + frame.height
 }
 
-const game = ".target, .stage, .ribbon .slot, .narration, .controls button, .deck input"
+const parts = ".target, .stage, .ribbon, .narration, .deck button, .deck input"
+
+// The writing in the picture, and the heads at the two ends of the letters' flight.
+const picture = """
+  .stage text, .bubble,
+  .diner[transform^='translate(202'] .head, .diner[transform^='translate(-202'] .head
+  """
 
 fn expect_game_shows(tab: BrowserTab, width: Int, height: Int) {
   window = BoundingBox { x: 0.0, y: 0.0, width: F64(width), height: F64(height) }
-  for box in tab.bounding_boxes(css(game)) { expect is_inside(box, window) }
+  boxes = tab.bounding_boxes(css(parts))
+  expect boxes.size == if tab.value("Tempo") == "by_hand" { 9 } else { 8 }
+  for i, box in boxes {
+    expect is_inside(box, window) and not boxes[..i].any(other => other.overlaps(box))
+  }
 
-  // The page hasn't been scrolled.
+  // It can all be read, and a finger can hit each control.
+  frame = tab.bounding_box(css(".stage"))
+  expect tab.bounding_boxes(css(picture)).all(box => is_inside(box, frame) and box.height >= 9.0)
+  expect tab.bounding_boxes(css(".slot")).all(box => is_inside(box, window) and box.width >= 20.0)
+  for box in tab.bounding_boxes(css(".deck button, .deck input")) {
+    expect box.width >= 44.0 and box.height >= 44.0
+  }
+}
+
+fn expect_no_need_to_scroll(tab: BrowserTab, width: Int, height: Int) {
   expect tab.bounding_box(css(".app")).y == 0.0
+  expect_game_shows(tab, width, height)
 }
 
 test "the cow gets into the lake with no scrolling" {
@@ -39,20 +61,77 @@ test "the cow gets into the lake with no scrolling" {
   tab.type("Tempo", "By hand")
   for (beat, letters, heard, said) in [(20, "n", "la?e", "lake"), (6, "ar", "c??", "cow")] {
     wait_for(tab, "Start the whisper")
-    expect_game_shows(tab, width, height)
+    expect_no_need_to_scroll(tab, width, height)
     tab.tap("Start the whisper")
     tab.type("Move the letters", "{beat}")
     expect butler.in_flight(tab) == letters
-    expect_game_shows(tab, width, height)
+    expect_no_need_to_scroll(tab, width, height)
     tab.tap("Cough!")
     for text in [heard, said] {
       wait_for_bubble(tab, text)
-      expect_game_shows(tab, width, height)
+      expect_no_need_to_scroll(tab, width, height)
     }
   }
 
   wait_for(tab, "Farmer Furrow returns the message to Lady Drone…")
-  expect_game_shows(tab, width, height)
+  expect_no_need_to_scroll(tab, width, height)
   wait_for(tab, "Delivered!")
   expect tab.texts(css(".bubble")) == ["the cow is in the lake!"]
+}
+
+// Looks at the page in each window whenever the narration changes, until the message is back with
+// the host. It calls `take_turn` for each guest.
+fn watch_dinner(tab: BrowserTab, windows: [(Int, Int)], take_turn: fn()) {
+  var seen = List<Text>()
+  for _ in 0..200 {
+    line = tab.texts(css(".narration"))
+    if line.is_empty() { break }
+    if line != seen {
+      for (width, height) in windows {
+        tab.resize(width, height)
+        expect_no_need_to_scroll(tab, width, height)
+      }
+    }
+
+    seen = line
+    if tab.is_visible("Start the whisper") { take_turn() } else { wait(600ms) }
+  }
+
+  expect tab.is_visible("Try again")
+}
+
+test "the whole game shows at every dinner, from the first whisper to the last" {
+  set_time_limit(300s)
+  number = each(1..=12)
+  opening = Occasion.in_season(number).dinner().party.opening
+  tab = open_phone("/?dinner={number}", 667, 375)
+
+  // The slider leaves the least room. At Dame Aria's pace, a cough as the last word begins makes
+  // holes in two words, and so the longest narration.
+  tab.type("Tempo", "By hand")
+  watch_dinner(tab, [(667, 375), (844, 390)], () => {
+    tab.type("Move the letters", "{phrase.start_of(opening, opening.size - 1)}")
+    tab.press("space")
+  })
+}
+
+test "the whole game shows at every tempo, and on a larger phone" {
+  set_time_limit(300s)
+  tab = open_phone("/?dinner=4", 932, 430)
+  tab.type("Tempo", each("By hand", "Steady", "Lively"))
+  watch_dinner(tab, [(667, 375), (844, 390), (932, 430)], () => {
+    tab.tap("Hint")
+    expect_no_need_to_scroll(tab, 932, 430)
+    tab.tap("Let it pass")
+  })
+}
+
+test "replaying from the chain, which is below the game, brings the game back" {
+  set_time_limit(120s)
+  tab = open_phone("/", 667, 375)
+  butler.let_pass(tab)
+  wait_for(tab, "Not quite")
+  tab.scroll_by(css(".stage"), 0.0, each(170.0, 400.0))
+  tab.tap("Replay from Captain Brine")
+  expect_game_shows(tab, 667, 375)
 }
