@@ -70,6 +70,7 @@ asks a round for a cough (app.stet). These are only tested.
 - That each pot luck number still gives the opening, guests, target and par that it always has.
   pot_luck.tests keeps a digest of all 999, so an edit to a word list that changes one fails it.
 - That the keys work from every control, and that no window crops the writing in the picture.
+- That a phone on its side shows the whole game, which is measured through each dinner of the season.
 - The rest of what the page shows and does: the question marks in a blotted word, the narration,
   what counts as help, and what's saved.
 
@@ -90,6 +91,9 @@ One test plays with the sound on, but none checks how it sounds.
   one with no help counted. The game can't know what a player remembers, so the star for no help
   only says that there was none in that sitting.
 - The 299 pot luck tables that repeat another stay, since a shared address must keep its dinner.
+- A phone on its side, from 667 by 375 up, shows the target, the picture, the row of letters, the
+  narration, the buttons and the slider together, with no scrolling. The place cards are below them.
+  That layout is for windows under 480 pixels high, and from 544 to 991 wide.
 
 ## The code
 

@@ -50,3 +50,34 @@ aside :global(h2) { font-size: 1.3rem; letter-spacing: 0 }
   .scene { height: clamp(12rem, min(60vw, 42svh), 24rem) }
   .deck { padding: 0.7rem 0.5rem }
 }
+
+/* On a phone on its side, the game fills the first screen, with the buttons beside the picture and
+   the cards below. cards.css and cards.stet have this query too. */
+@media (34rem <= width < 62rem) and (height < 30rem) {
+  .app { gap: 0.25rem; height: auto; min-height: 0; max-height: none; padding: 0.25rem 0.5rem }
+  h1 { font-size: 1.3rem }
+  main { grid-template: none / minmax(0, 1fr) }
+
+  .table {
+    container-type: inline-size;
+    grid-template:
+      "goal goal" auto
+      "scene narration" 1fr
+      "scene slider" auto
+      "scene controls" auto
+      "ribbon ribbon" auto / minmax(0, 1fr) minmax(0, 1fr);
+    /* This leaves room for the toolbar. A picture that was any taller would lose its sides. */
+    min-height: min(100svh - 3.5rem, 48vw);
+  }
+
+  .goal { grid-area: goal; gap: 0 1rem; padding: 0.2rem 0.5rem; font-size: 0.85rem; line-height: 1.3 }
+  .scene { grid-area: scene; height: auto; contain: size }
+  .deck { display: contents }
+  .deck :global(.ribbon) { --tile: min(1.75rem, 96cqw / var(--places)); grid-area: ribbon; padding-block: 0.55rem 0.2rem }
+  .deck :global(.narration) { grid-area: narration; padding-inline: 0.5rem; font-size: 0.9rem; line-height: 1.2 }
+  .deck :global(input) { grid-area: slider; width: calc(100% - 1rem); height: 2.75rem }
+  .deck :global(.controls) { grid-area: controls; gap: 0.35rem; padding-inline: 0.5rem }
+  .deck :global(.controls button) { flex: auto; min-height: 2.75rem }
+  .deck :global(.main) { width: 100% }
+  .deck :global(.outcome) { grid-area: narration / narration / controls; align-content: center; padding: 0.5rem }
+}

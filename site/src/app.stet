@@ -53,7 +53,7 @@ view Page() {
 }
 
 view Goal() {
-  <p class="goal">
+  <p id="goal" class="goal">
     <span>"Lady Drone says " <q>{phrase.spell(play.party.opening)}</q></span>
     <span>
       "Have it come back as " <q class="target">{phrase.spell(play.round.dinner.target)}</q>

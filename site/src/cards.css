@@ -29,6 +29,6 @@ h3 { font-size: 1rem }
 .outranked { text-decoration: line-through }
 
 /* Here the cards are below the table, so the one that's needed now goes to the top. */
-@media (width < 56rem) {
+@media (width < 56rem), (34rem <= width < 62rem) and (height < 30rem) {
   .past { order: 1 }
 }

@@ -6,14 +6,17 @@ import ./scene/costumes
 import ./scene/figure { Cameo }
 import ./standings { Standing }
 
+// Upright or on its side, as app.css has them.
+const phone = "(width < 56rem), (34rem <= width < 62rem) and (height < 30rem)"
+
 pub view Cards() {
   task follow_whisper {
     run while play.round.listener() is not none
     restart on play.seat
 
-    // On a narrow screen the cards are below the picture, which mustn't be scrolled away.
+    // On a phone the cards are below the picture, which mustn't be scrolled away.
     await next_draw()
-    if Window.matches_media("(min-width: 56rem)") { Window.scroll_into_view("current-card") }
+    if not Window.matches_media(phone) { Window.scroll_into_view("current-card") }
   }
 
   <header>

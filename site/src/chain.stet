@@ -94,6 +94,9 @@ view Replay(seat: Int, name: Str) {
     on.click={
       play.rewind_to(seat)
       controls.refocus()
+
+      // On a phone the chain is below the game, which has been scrolled away.
+      Window.scroll_into_view("goal")
     }
   >
     <Icon name={icons.rotate_ccw}/>
