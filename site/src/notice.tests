@@ -42,3 +42,56 @@ test "there's no notice at an address that names a real dinner, or none at all" 
   tab = open(address)
   expect tab.is_visible(title) and not has_notice(tab)
 }
+
+// What an address can give for `dinner` or `table`.
+type Given = absent | blank | number(Int) | other(Text)
+
+const values: List<Given> = [
+  :absent,
+  :blank,
+  :number(-1),
+  :number(0),
+  :number(1),
+  :number(12),
+  :number(13),
+  :number(999),
+  :number(1000),
+  :other("x"),
+  :other("2.0"),
+  :other("%202"),
+  :other("99999999999999999999"),
+]
+
+fn parameter(name: Str, given: Given) -> Text {
+  match given {
+    :absent => ""
+    :blank => "&{name}="
+    :number(number) => "&{name}={number}"
+    :other(text) => "&{name}={text}"
+  }
+}
+
+// How the title of the dinner that's asked for begins, if there's such a dinner.
+fn title_for(dinner: Given, table_number: Given) -> Text? {
+  match (dinner, table_number) {
+    (:number(number), _) => if 1 <= number <= 12 { "{number}. " } else { none }
+    (_, :number(number)) if 1 <= number <= 999 => "Pot Luck, Table {number}"
+    else => none
+  }
+}
+
+test "an address opens the dinner that it asks for, or else the usual one with the notice" {
+  set_time_limit(120s)
+  dinner = values[each(0..values.size)]
+  tab = open("/")
+
+  // With the first dinner delivered, the usual one is the second, which no value here names.
+  tab.store(:local, "best-results", `[{"dinner": 1, "stars": 3}]`)
+  for table_number in values {
+    tab.visit("/?from=mail{parameter("dinner", dinner)}{parameter("table", table_number)}")
+    title = title_for(dinner, table_number)
+    has_value = [dinner, table_number].any(given => given is :number(_) | :other(_))
+    expect tab.texts(css("aside h2")).join("").starts_with(title else "2. ")
+    expect has_notice(tab) == (has_value and title is none)
+  }
+}
