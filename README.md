@@ -71,6 +71,7 @@ asks a round for a cough (app.stet). These are only tested.
   pot_luck.tests keeps a digest of all 999, so an edit to a word list that changes one fails it.
 - That the keys work from every control, and that no window crops the writing in the picture.
 - That a phone on its side shows the whole game, which is measured through each dinner of the season.
+- Which dinner an address opens, and that one which leads to none says so.
 - The rest of what the page shows and does: the question marks in a blotted word, the narration,
   what counts as help, and what's saved.
 
@@ -91,6 +92,10 @@ One test plays with the sound on, but none checks how it sounds.
   one with no help counted. The game can't know what a player remembers, so the star for no help
   only says that there was none in that sitting.
 - The 299 pot luck tables that repeat another stay, since a shared address must keep its dinner.
+- An address that gives a value for `dinner` or `table`, and leads to no dinner, opens the usual one
+  with a notice at the top. That's an alert for screen readers, and play goes on under it. It goes
+  when it's dismissed or a dinner is picked, and comes back with the address. A blank, as in
+  `?table=`, isn't a value. If `dinner` is a number, `table` is ignored.
 - A phone on its side, from 667 by 375 up, shows the target, the picture, the row of letters, the
   narration, the buttons and the slider together, with no scrolling. The place cards are below them.
   That layout is for windows under 480 pixels high, and from 544 to 991 wide.
@@ -110,5 +115,7 @@ It's all in site/src.
 | The rest of the page | app, and the views that it imports |
 
 The page uses Stet's look, icons, dialog and shortcuts. It leaves out extra/data_table, since the
-cards and the chain are lists in seating order, with no columns to sort or filter. Space has its
-own handler beside the shortcuts, since it has to cough even while a button has the focus.
+cards and the chain are lists in seating order, with no columns to sort or filter. It leaves out
+toasts, since one would float over the game, and couldn't be taken away when a dinner is picked
+unless it had a second button. Space has its own handler beside the shortcuts, since it has to cough
+even while a button has the focus.

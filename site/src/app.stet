@@ -5,6 +5,7 @@ import ./cards { Cards }
 import ./chain { Chain }
 import ./controls { Controls }
 import ./narration { Narration }
+import ./notice { Notice }
 import ./outcome { Outcome }
 import ./phrase
 import ./play
@@ -34,6 +35,7 @@ view Page() {
 
   <div class="app dark" on.keydown={press_key(event)}>
     <header>
+      if play.is_address_unknown { <Notice/> }
       <h1>"A Well Timed Cough"</h1>
       <Toolbar/>
     </header>

@@ -21,8 +21,11 @@ const breath = 2.0
 // This is settled when the page opens, so that a win doesn't move the player on by itself.
 var usual_occasion = Occasion.in_season(progress.first_undelivered())
 
-live asked_for =
-  occasion.parse(router.query("dinner") else "", router.query("table") else "") else @usual_occasion
+live query = (router.query("dinner") else "", router.query("table") else "")
+live named = occasion.parse(@query.0, @query.1)
+live asked_for = @named else @usual_occasion
+
+pub live is_address_unknown = @named is none and @query != ("", "")
 
 pub var occasion = @asked_for
 pub var round = Round(@occasion.dinner())
