@@ -37,3 +37,55 @@ test "there's no wait once the letters have been moved, and none for the space b
   tab.press("space")
   wait_for_bubble(tab, "wake")
 }
+
+type Means = mouse | finger | space | enter
+
+fn press(tab: BrowserTab, means: Means, held_for: Duration) {
+  button = css("#main-button")
+  match means {
+    :mouse => {
+      tab.point_at(button, 20, 20)
+      tab.pointer_down()
+      wait(held_for)
+      tab.pointer_up()
+    }
+    :finger => {
+      tab.finger_down(button, 20, 20)
+      wait(held_for)
+      tab.finger_up()
+    }
+    :space | :enter => tab.press_in(button, means.name)
+  }
+}
+
+test "a second press coughs, unless it's a click or tap within half a second of another" {
+  set_time_limit(240s)
+  (first, second) = (each(Means.all), each(Means.all))
+  tab = open_at_tempo("By hand")
+  for (gap, held_for) in [(0ms, 0ms), (450ms, 0ms), (450ms, 300ms), (550ms, 0ms)] {
+    for is_moved in [false, true] {
+      // The half second runs from when this is let go.
+      press(tab, first, 200ms)
+      wait(gap)
+      if is_moved { tab.press("right") }
+      press(tab, second, held_for)
+      is_double = [first, second].all(means => means is :mouse | :finger) and gap < 500ms
+      expect has_coughed(tab) == (is_moved or not is_double)
+      tab.press("b")
+    }
+  }
+}
+
+test "a press that began too soon does nothing, even if it's held until other letters are flying" {
+  set_time_limit(120s)
+  tab = open_at_tempo(each("By hand", "Steady", "Lively"))
+  tab.click("Start the whisper")
+  tab.point_at("Cough!", 20, 20)
+  tab.pointer_down()
+  tab.press("right")
+  butler.wait_for_letters(tab, "a")
+  tab.pointer_up()
+  expect not has_coughed(tab)
+  tab.click("Cough!")
+  expect has_coughed(tab)
+}
