@@ -71,6 +71,7 @@ asks a round for a cough (app.stet). These are only tested.
   pot_luck.tests keeps a digest of all 999, so an edit to a word list that changes one fails it.
 - That the keys work from every control, and that no window crops the writing in the picture.
 - That a phone on its side shows the whole game, which is measured through each dinner of the season.
+- That a double click doesn't cough, and that other presses do.
 - Which dinner an address opens, and that one which leads to none says so.
 - The rest of what the page shows and does: the question marks in a blotted word, the narration,
   what counts as help, and what's saved.
@@ -85,6 +86,9 @@ One test plays with the sound on, but none checks how it sounds.
   Dame Aria has three. The gap between words takes a beat, as a letter does.
 - A guest with no word that fits says the real one, so the cough is wasted.
 - The whisper waits before each guest, to give time to plan.
+- A press of the big button by mouse or finger does nothing if it begins within half a second of the
+  click or tap that started the whisper, however long it's held. Moving the letters by hand, or
+  starting the turn again, ends that wait. The keyboard is never delayed, and starts no wait.
 - Going back is free. It undoes a cough along with what it did, so a chain never has two for one
   guest.
 - Help, which is a hint or a look at the answer, counts for one sitting. Going back, "Try again" and

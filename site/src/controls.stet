@@ -29,8 +29,8 @@ pub fn run(command: Command) {
 }
 
 // This starts the whisper, and after that it coughs.
-pub fn press_main() {
-  if play.phase == :waiting { play.begin_whisper() } else { play.cough() }
+pub fn press_main(clicked_at: F64? = none) {
+  if play.phase == :waiting { play.begin_whisper(clicked_at) } else { play.cough() }
   refocus()
 }
 
@@ -52,6 +52,24 @@ pub fn refocus() {
 pub view Controls() {
   live is_waiting = play.phase == :waiting
 
+  // This is settled as the button goes down, so that it doesn't matter how long it's held.
+  var is_press_ignored = false
+
+  fn push_down(event: PointerEvent) {
+    if event.button != 0 { return }
+    @is_press_ignored = play.is_too_soon(event.time_stamp)
+    if not @is_press_ignored { play.cough() }
+  }
+
+  fn click(event: PointerEvent) {
+    // The keyboard's clicks have no count.
+    if event.click_count == 0 {
+      press_main()
+    } else if not replace(edit @is_press_ignored, false) {
+      press_main(clicked_at: event.time_stamp)
+    }
+  }
+
   if preferences.tempo == :by_hand { <Scrubber/> }
   <div class="controls">
     // A cough can't wait for the click, which only comes when the button is let go. The button is
@@ -61,8 +79,8 @@ pub view Controls() {
       class="primary main"
       class.cough={not @is_waiting}
       aria-disabled={not @is_waiting and not play.can_cough}
-      on.pointerdown={if event.button == 0 { play.cough() }}
-      on.click={press_main()}
+      on.pointerdown={push_down(event)}
+      on.click={click(event)}
     >
       <span>
         if @is_waiting { "Start the whisper" } else { "Cough!" }
