@@ -19,3 +19,73 @@ test "a guest's frown and verdict wait for the dialogs to close" {
   expect tab.texts(css(".bubble")) == ["hold"]
   wait_for(tab, "Captain Brine is about to whisper to Bishop Pew, 1 letter at a time.")
 }
+
+// What's said, and where the letters and the people are.
+fn glance(tab: BrowserTab) -> (List<Text>, List<Text?>) {
+  var places = List<Text?>()
+  for part in [".letter", ".diner"] {
+    for i in 1..=tab.count(css(part)) {
+      places.push(tab.attribute(css(":nth-child({i} of {part})"), "transform"))
+    }
+  }
+
+  (tab.texts(css(".table")), places)
+}
+
+test "whenever a dialog is opened, nothing moves on until it's closed, and then the dinner does" {
+  set_time_limit(120s)
+  dialog = each("How to play", "Dinners")
+  tab = open("/?dinner=2")
+  cough_over(tab, "c")
+  var lines = Set<Text>()
+  for _ in 0..20 {
+    if tab.is_visible("Not quite") { break }
+    if tab.is_visible("Start the whisper") { tab.click("Let it pass") }
+    lines.add(tab.texts(css(".narration")).join(""))
+    tab.click(dialog)
+    before = glance(tab)
+    wait(3s)
+    expect glance(tab) == before
+    tab.press("escape")
+
+    // A frown or a verdict may start its time again, so it gets long enough to end.
+    line = tab.texts(css(".narration"))
+    for _ in 0..11 {
+      if tab.texts(css(".narration")) == line { wait(200ms) }
+    }
+  }
+
+  // That's both guests' whispers and verdicts, one frown, and the whisper to the host.
+  expect tab.is_visible("Not quite") and lines.size == 6
+}
+
+test "a frown or a verdict stays for at least the time that it had left" {
+  (bubble, tenths) = each(("?old", 9), ("hold", 20))
+  shown = each(0, tenths / 2, tenths - 3)
+  tab = open("/?dinner=2")
+  cough_over(tab, "c")
+  expect test_tabs.becomes_true(10s, () => tab.texts(css(".bubble")) == [bubble])
+  wait(100ms * shown)
+  tab.click("Dinners")
+  wait(5s)
+  tab.click("Close")
+  wait(100ms * (tenths - shown - 1))
+  expect tab.texts(css(".bubble")) == [bubble]
+}
+
+test "no key reaches the dinner from behind a dialog, wherever Tab has taken the focus" {
+  set_time_limit(120s)
+  tab = open("/")
+  tab.type("Tempo", "By hand")
+  tab.type("Move the letters", "8")
+  tab.click("How to play")
+  before = glance(tab)
+  for _ in 0..4 {
+    for key in ["right", "p", "h", "b"] {
+      tab.press(key)
+      expect glance(tab) == before
+    }
+
+    tab.press("tab")
+  }
+}
