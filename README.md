@@ -72,7 +72,9 @@ asks a round for a cough (app.stet). These are only tested.
 - That the keys work from every control, and that no window crops the writing in the picture.
 - That a phone on its side shows the whole game, which is measured through each dinner of the season.
 - That a double click doesn't cough, and that other presses do.
-- Which dinner an address opens, and that one which leads to none says so.
+- That the dinner stands still behind a dialog.
+- Which dinner an address opens, and that one which leads to none says so. The notice is marked as
+  an alert, but no screen reader has been tried.
 - The rest of what the page shows and does: the question marks in a blotted word, the narration,
   what counts as help, and what's saved.
 
@@ -89,6 +91,8 @@ One test plays with the sound on, but none checks how it sounds.
 - A press of the big button by mouse or finger does nothing if it begins within half a second of the
   click or tap that started the whisper, however long it's held. Moving the letters by hand, or
   starting the turn again, ends that wait. The keyboard is never delayed, and starts no wait.
+- Nothing in the dinner moves on while a dialog is open, though the candles still flicker. When it
+  closes, the dinner carries on, and a frown or a verdict has its whole time again.
 - Going back is free. It undoes a cough along with what it did, so a chain never has two for one
   guest.
 - Help, which is a hint or a look at the answer, counts for one sitting. Going back, "Try again" and

@@ -42,8 +42,10 @@ pub var hint: Hint? = none
 // Whether the player had seen a hint or the answer by the time that the message last got back.
 pub var was_helped = false
 
+// A dialog is open, so every task that moves the dinner on has to wait.
+pub var is_paused = false
+
 var has_had_help = false
-var is_paused = false
 var is_let_pass = false
 
 // The time stamp of the click or tap that started this whisper, until the player moves its letters.
@@ -212,15 +214,16 @@ task voice_letters {
   }
 }
 
+// After a pause, the frown and the verdict each get their whole time again.
 task puzzle {
-  run while @phase == :puzzling
+  run while @phase == :puzzling and not @is_paused
 
   await sleep(900ms)
   @phase = :decided
 }
 
 task pass_on {
-  run while @phase == :decided
+  run while @phase == :decided and not @is_paused
 
   await sleep(if @round.cough is none { 700ms } else { 2s })
   @round.pass_on()

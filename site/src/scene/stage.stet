@@ -69,6 +69,7 @@ view TurningTable() {
   var camera = 0.0
 
   task swing {
+    run while not play.is_paused
     restart on play.seat
 
     (from, to) = (@camera, F64(play.seat))
