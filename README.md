@@ -25,6 +25,33 @@ There's a season of twelve dinners, and 999 pot luck tables that are made up fro
 of which 700 are different. Each has its own address, such as `?dinner=7` or `?table=41`. The
 season's stars and your settings are kept in the browser.
 
+## Laying your own table
+
+"Lay your own table", under "Dinners", makes a puzzle for a friend.
+
+1. **The message** has up to 22 letters and spaces, once it's tidied: capitals A to Z become small,
+   outer spaces go, and runs of spaces become one. Any other character is refused, and that's said
+   before the length is.
+2. **The guests** are one to six of the eleven, with none twice.
+3. **The target** has a menu for each word that some chain of coughs can change. A menu offers, in
+   alphabetical order, just the words that can get back in that place along with those chosen in the
+   other menus. Changing the tidied message or the guests blanks them all. At least one word has to
+   change. The dialog then shows the par, but never the chain.
+
+The table is "A Private Dinner", and plays like any other. Laying it isn't help, and "Next dinner"
+takes pot luck. "Change this table" opens the dialog, filled in. "Copy link" copies its address, or
+shows it if the browser refuses:
+
+    ?say=take+my+coat&guests=brine,furrow&target=take+my+boot
+
+Both phrases are tidied, and capitals in names don't matter. If `dinner` or `table` has a value,
+these three are ignored. Otherwise, if any of them has a value and the dialog wouldn't allow the
+table, the usual dinner opens, with a notice that says why.
+
+"Your tables", under "Dinners", keeps the last twelve private dinners that were sat down to, latest
+first, with their best stars. The same message, seating and target make one entry. A thirteenth
+drops the oldest, with its stars. They never count toward the season's 36.
+
 ## The rules that it keeps
 
 rulebook.stet writes the rules out plainly, and the game's code is proved to follow them at a table
