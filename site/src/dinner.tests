@@ -1,8 +1,11 @@
+import codec
 import random
+import sha256
 import ./hearing { Whisper }
 import ./model
 import ./phrase { beat_count, parse, spell }
 import ./pot_luck
+import ./round { Round }
 import ./season
 
 test "there's no dinner for a target that's out of reach" {
@@ -59,4 +62,32 @@ fn try_cards(dinner: Dinner, rounds: Int, seed: Int = 7) {
       expect whisper.retold_by(cards[seat]) == said
     }
   }
+}
+
+// The cards, the chain that's revealed, and the hint at each turn of a round with stray coughs.
+fn describe(dinner: Dinner) -> Text {
+  var lines = dinner.cards().map(words => spell(words))
+  lines.push(dinner.solution.map(cough => "{cough else -1}").join(" "))
+  var round = Round(copy dinner)
+  for seat in 0..dinner.party.guests.size {
+    lines.push(match round.hint() {
+      :cough_on(beat) => "cough on {beat}"
+      :let_pass => "let pass"
+      :go_back(earlier) => "back to {earlier}"
+    })
+
+    _ = round.cough_on(5 + 2 * seat)
+    round.pass_on()
+  }
+
+  lines.join("\n")
+}
+
+// Several chains can be equally short, so a change to the search could pick another and stay right.
+test "the season and pot luck have the cards, chains and hints that they always had" {
+  set_time_limit(120s)
+  dinners = season.invitations.map(invitation => invitation.dinner())
+    + List.filled_by(111, i => pot_luck.dinner(9 * (i + 1)))
+  expect codec.hex(sha256.sha256(dinners.map(describe).join("\n")))
+    == "690dde7190d57ed945f0854f7761db53aa0a98bf7be804cc7cb3109965e969df"
 }
