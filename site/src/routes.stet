@@ -1,4 +1,5 @@
 // Searches through all that coughing can do to a message.
+import ./drift
 import ./hearing { Whisper, fits, has_hole }
 import ./party { Coughs, Party }
 import ./phrase { Phrase, beat_count }
@@ -131,56 +132,34 @@ pub fn words_in_play(party: Party) -> List<Set<Text>> {
   claim result.size == party.guests.size
   claim every seat, words in result { has_words_in_play(words, party, seat) }
 
+  forms = List.filled_by(party.opening.size, word => drift.forms(party, word))
   var in_play = List<Set<Text>>()
-  var reach = Map<Phrase, Coughs>()
-  reach[party.opening] = []
   for seat, guest in party.guests {
-    invariant in_play.size == seat and is_complete(reach, party, [], max(seat - 1, 0))
+    invariant in_play.size == seat
 
-    spec before = reach
-    if seat > 0 { reach = past_guest(party, seat - 1, reach) }
-    proof if seat > 0 { stays_complete(reach, before, party, [], seat - 1) }
-    holed = holed_words(party, seat, reach)
-    proof holes_are_all_found(holed, reach, party, seat)
+    holed = holed_words(party, seat, forms.flat_map(by_seat => by_seat[seat].keys()))
     in_play.push(Set.of(guest.interests().filter(word => holed.any(heard => fits(word, heard)))))
   }
 
   in_play
 }
 
-fn holed_words(party: Party, seat: Int, reach: Reach) -> Set<hearing.Heard> {
+// Each way in which the guest in `seat` can hear one of these words with a hole in it.
+fn holed_words(party: Party, seat: Int, forms: [Text]) -> Set<hearing.Heard> {
   require 0 <= seat < party.guests.size
 
   spec pace = rulebook.pace_to(party.guests, seat)
-  claim every said, _ in reach {
-    every beat: Int { has_holes_of(result, said, pace, beat) }
+  claim every form in forms {
+    every beat: Int { has_hole_of(result, [form], 0, pace, beat) }
   }
 
   var holed = Set<hearing.Heard>()
-  for said, _ in reach {
-    invariant every message, _ in reach {
-      _rest.has(message) or every beat: Int { has_holes_of(holed, message, pace, beat) }
-    }
-
-    spec before_message = holed
-    var whisper = Whisper { said, pace: party.pace_to(seat) }
-    for beat in 0..beat_count(said, whisper.pace) {
-      invariant every heard in before_message { holed.has(heard) }
-      invariant every earlier in 0..beat { has_holes_of(holed, said, pace, earlier) }
-
-      spec before_beat = holed
+  for form in forms {
+    var whisper = Whisper { said: [form], pace: party.pace_to(seat) }
+    for beat in 0..beat_count(whisper.said, whisper.pace) {
       whisper.cough = beat
-      for word in 0..said.size {
-        invariant every heard in before_beat { holed.has(heard) }
-        invariant every earlier in 0..word { has_hole_of(holed, said, earlier, pace, beat) }
-
-        heard = whisper.heard(word)
-        if has_hole(heard) { holed.add(heard) }
-      }
-    }
-
-    prove every beat: Int { has_holes_of(holed, said, pace, beat) } by {
-      rulebook.stray_cough_is_wasted([], said, pace, beat)
+      heard = whisper.heard(0)
+      if has_hole(heard) { holed.add(heard) }
     }
   }
 

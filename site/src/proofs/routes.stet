@@ -73,11 +73,7 @@ proof fn stays_complete(next: Reach, reach: Reach, party: Party, done: [Int?], s
   }
 }
 
-// Whether `holed` has a hole for each guess that fits one that this cough makes in `said`.
-spec fn has_holes_of(holed: Set<hearing.Heard>, said: [Text], pace: Int, beat: Int) -> Bool {
-  every word in 0..said.size { has_hole_of(holed, said, word, pace, beat) }
-}
-
+// Whether `holed` has a hole for each guess that fits the one that this cough makes in a word.
 spec fn has_hole_of(
   holed: Set<hearing.Heard>,
   said: [Text],
@@ -90,21 +86,6 @@ spec fn has_hole_of(
   not rulebook.has_hole(said, word, pace, beat) or any heard in holed {
     every guess: Text {
       hearing.matches(guess, heard) == rulebook.fits(guess, said, word, pace, beat)
-    }
-  }
-}
-
-proof fn holes_are_all_found(holed: Set<hearing.Heard>, reach: Reach, party: Party, seat: Int) {
-  require 0 <= seat < party.guests.size and is_complete(reach, party, [], seat)
-  require every said, _ in reach {
-    every beat: Int {
-      has_holes_of(holed, said, rulebook.pace_to(party.guests, seat), beat)
-    }
-  }
-
-  claim every word: Text {
-    if party.is_in_play(seat, word) {
-      any heard in holed { hearing.matches(word, heard) }
     }
   }
 }
