@@ -46,3 +46,41 @@ pub fn forms(party: Party, word: Int) -> List<Set<Text>> {
 
   by_seat
 }
+
+// For some forms of a word at one seat, how many more changes each needs to end up as wanted.
+pub type Needs = Map<Text, Size>
+
+// A form that isn't listed may need no change at all.
+pub fn need(needs: Needs, form: Text) -> Size { needs.get(form) else 0 }
+
+// What a word's forms need at each seat, with the host's last. One that can never become `wanted`
+// needs at least `hopeless`.
+pub fn needs(party: Party, word: Int, wanted: Text, hopeless: Size) -> List<Needs> {
+  require 0 <= word < party.opening.size
+
+  reached = forms(party, word)
+  last = party.guests.size
+  var by_seat = List.filled(last + 1, Needs())
+  for form in reached[last] {
+    if form != wanted { by_seat[last][form] = hopeless }
+  }
+
+  for seat in reverse 0..last {
+    by_seat[seat] = needs_before(party, seat, reached[seat], by_seat[seat + 1])
+  }
+
+  by_seat
+}
+
+fn needs_before(party: Party, seat: Int, reached: Set<Text>, later: Needs) -> Needs {
+  require 0 <= seat < party.guests.size
+
+  var found = Needs()
+  for form in reached {
+    var fewest = need(later, form)
+    for slip in slips(party, seat, form) { fewest = min(fewest, 1 + need(later, slip)) }
+    found[form] = fewest
+  }
+
+  found
+}

@@ -1,4 +1,5 @@
 // Searches through all that coughing can do to a message.
+import ./aim { Aim }
 import ./drift
 import ./hearing { Whisper, fits, has_hole }
 import ./party { Coughs, Party }
@@ -105,6 +106,8 @@ pub fn shortest(party: Party, done: [Int?], target: Phrase) -> Coughs? {
   claim (result is not none) == party.can_deliver(done, target)
   claim if result is some(route) { party.is_shortest(route, done, target) }
 
+  if target.size != party.opening.size { return none }
+  aim = Aim(copy party, target)
   var reach = Map<Phrase, Coughs>()
   reach[party.relay(done)] = done
   for seat in done.size..party.guests.size {
@@ -113,6 +116,7 @@ pub fn shortest(party: Party, done: [Int?], target: Phrase) -> Coughs? {
 
     spec before = reach
     reach = past_guest(party, seat, reach)
+    reach.retain((message, _) => aim.is_hopeful(seat + 1, message))
     proof stays_complete(reach, before, party, done, seat)
   }
 

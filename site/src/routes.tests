@@ -1,3 +1,5 @@
+import ./guests { Guest }
+import ./model
 import ./phrase { parse, spell }
 
 fn seat_party() -> Party {
@@ -37,4 +39,36 @@ test "the words in play include those that are always outranked" {
   party = Party { opening: parse("the bell"), guests: [:banker] }
   expect words_in_play(party) == [Set.of(parse("sell bill bull"))]
   expect mishearings(party, 0, party.opening).keys().map(spell) == ["the sell", "the bill"]
+}
+
+test "there's no route to a target of another shape" {
+  target = parse(each("", "do have a", "do have a goat too", "do have a goats", "do havea goat"))
+  expect shortest(seat_party(), [], target) is none
+}
+
+// After Dame Aria, one cough can change two words, which the search mustn't give up on.
+test "giving up on hopeless messages loses no ending, and no shorter way to one" {
+  set_time_limit(120s)
+  (opening, guests) = each(
+    ("hot tea", [Guest.soprano, :farmer, :judge]),
+    ("bat bet big", [Guest.chef, :soprano, :medium]),
+    ("cow a cow cow", [Guest.judge, :soprano, :farmer]),
+  )
+
+  party = Party { opening: parse(opening), guests }
+  endings = model.endings(opening, guests)
+  for (message, coughs) in endings {
+    if any fewer in 0..coughs { endings.has((message, fewer)) } { continue }
+    route = shortest(party, [], parse(message)) else panic("no route to {message}")
+    expect spell(party.relay(route)) == message and cough_count(route) == coughs
+  }
+}
+
+test "the largest table is searched in good time" {
+  party = Party {
+    opening: parse("bat bet big boa hog"),
+    guests: [:soprano, :doctor, :banker, :chef, :explorer, :medium],
+  }
+
+  expect shortest(party, [], parse("bar owl buy bee ham")).map(route => cough_count(route)) == 6
 }
