@@ -14,7 +14,7 @@ pub spec fn taken_alone(party: Party, seat: Int, form: Text, cough: Int?) -> Tex
 }
 
 // The other words that one cough can make the guest in `seat` take `form` for.
-fn slips(party: Party, seat: Int, form: Text) -> List<Text> {
+pub fn slips(party: Party, seat: Int, form: Text) -> List<Text> {
   require 0 <= seat < party.guests.size
 
   claim every cough: Int? {

@@ -1,5 +1,5 @@
 // Searches through all that coughing can do to a message.
-import ./aim { Aim }
+import ./aim { Aim, Wish }
 import ./drift
 import ./hearing { Whisper, fits, has_hole }
 import ./party { Coughs, Party }
@@ -9,7 +9,7 @@ import ./rulebook
 part proofs/routes
 
 // Each message that can have got as far as some seat, with the fewest coughs that bring it about.
-type Reach = Map<Phrase, Coughs>
+pub type Reach = Map<Phrase, Coughs>
 
 pub fn cough_count(coughs: [Int?]) -> Int {
   claim result == rulebook.cough_count(coughs)
@@ -107,20 +107,30 @@ pub fn shortest(party: Party, done: [Int?], target: Phrase) -> Coughs? {
   claim if result is some(route) { party.is_shortest(route, done, target) }
 
   if target.size != party.opening.size { return none }
-  aim = Aim(copy party, target)
-  var reach = Map<Phrase, Coughs>()
-  reach[party.relay(done)] = done
-  for seat in done.size..party.guests.size {
-    invariant is_sound(reach, party, done, seat)
-    invariant is_complete(reach, party, done, seat)
+  endings(Aim(copy party, target.map(word => Wish.wanted(word))), done).get(target)
+}
 
-    spec before = reach
-    reach = past_guest(party, seat, reach)
-    reach.retain((message, _) => aim.is_hopeful(seat + 1, message))
-    proof stays_complete(reach, before, party, done, seat)
+// Each message that meets the aim and can get back to the host after the turns that are `done`.
+pub fn endings(aim: Aim, done: [Int?]) -> Reach {
+  require done.size <= aim.party.guests.size
+
+  var reach = Map<Phrase, Coughs>()
+  reach[aim.party.relay(done)] = done
+  reach = narrowed(aim, done.size, reach)
+  for seat in done.size..aim.party.guests.size {
+    reach = narrowed(aim, seat + 1, past_guest(aim.party, seat, reach))
   }
 
-  reach.get(target)
+  reach
+}
+
+fn narrowed(aim: Aim, seat: Int, reach: Reach) -> Reach {
+  var kept = Map<Phrase, Coughs>()
+  for message, coughs in reach {
+    if aim.is_hopeful(seat, message) { keep_shorter(edit kept, aim.focus(message), copy coughs) }
+  }
+
+  kept
 }
 
 spec fn has_words_in_play(words: Set<Text>, party: Party, seat: Int) -> Bool {
