@@ -3,6 +3,9 @@ import ./aim { Aim, Wish }
 import ./drift
 import ./party { Coughs, Party }
 import ./routes
+import ./rulebook
+
+part proofs/menus
 
 // The word that's been chosen for each place in the message, if one has.
 pub type Choices = List<Text?>
@@ -48,7 +51,25 @@ pub fn can_change(party: Party, word: Int) -> Bool {
 
   // Whoever is the first to change it hears it as the host said it.
   for seat in 0..party.guests.size {
-    if not drift.slips(party, seat, party.opening[word]).is_empty() { return true }
+    invariant every earlier in 0..seat { keeps(party, word, earlier) }
+
+    misheard = routes.mishearings(party, seat, party.opening)
+    for retold, beat in misheard {
+      invariant every other, _ in misheard {
+        _rest.has(other) or other[word] == party.opening[word]
+      }
+
+      if retold[word] != party.opening[word] {
+        proof one_cough_will_do(party, word, seat, beat)
+        return true
+      }
+    }
+  }
+
+  prove every coughs: Coughs {
+    if coughs.size == party.guests.size { party.relayed(coughs)[word] == party.opening[word] }
+  } by {
+    word_stays(party, word, coughs)
   }
 
   false

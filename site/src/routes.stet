@@ -1,9 +1,9 @@
 // Searches through all that coughing can do to a message.
-import ./aim { Aim, Wish }
+import ./aim { Aim, Wish, focus_loses_nothing, hope_comes_from_hope, hope_is_met_at_the_host }
 import ./drift
 import ./hearing { Whisper, fits, has_hole }
 import ./party { Coughs, Party }
-import ./phrase { Phrase, beat_count }
+import ./phrase { Pace, Phrase, beat_count }
 import ./rulebook
 
 part proofs/routes
@@ -114,19 +114,51 @@ pub fn shortest(party: Party, done: [Int?], target: Phrase) -> Coughs? {
 pub fn endings(aim: Aim, done: [Int?]) -> Reach {
   require done.size <= aim.party.guests.size
 
-  var reach = Map<Phrase, Coughs>()
-  reach[aim.party.relay(done)] = done
-  reach = narrowed(aim, done.size, reach)
-  for seat in done.size..aim.party.guests.size {
-    reach = narrowed(aim, seat + 1, past_guest(aim.party, seat, reach))
+  claim every message, coughs in result {
+    aim.is_met_by(coughs)
+      and rulebook.goes_on_from(coughs, done)
+      and aim.focused(aim.party.relayed(coughs)) == message
   }
+
+  claim every coughs: Coughs {
+    if aim.is_met_by(coughs) and rulebook.goes_on_from(coughs, done) {
+      has_within(result, aim.focused(aim.party.relayed(coughs)), rulebook.cough_count(coughs))
+    }
+  }
+
+  var start = Map<Phrase, Coughs>()
+  start[aim.party.relay(done)] = done
+  var reach = narrowed(aim, done.size, start)
+  for seat in done.size..aim.party.guests.size {
+    invariant is_sound(reach, aim, done, seat)
+    invariant is_complete(reach, aim, done, seat)
+
+    spec before = reach
+    next = past_guest(aim.party, seat, reach)
+    reach = narrowed(aim, seat + 1, next)
+    proof stays_sound(reach, next, before, aim, done, seat)
+    proof stays_complete(reach, next, before, aim, done, seat)
+  }
+
+  proof hope_is_met_at_the_host(aim)
 
   reach
 }
 
 fn narrowed(aim: Aim, seat: Int, reach: Reach) -> Reach {
+  require 0 <= seat <= aim.party.guests.size
+
+  claim is_kept_from(result, reach, aim, seat) and keeps_the_hopeful(result, reach, aim, seat)
+
   var kept = Map<Phrase, Coughs>()
   for message, coughs in reach {
+    invariant is_kept_from(kept, reach, aim, seat)
+    invariant every said, route in reach {
+      _rest.has(said)
+        or not aim.has_hope(seat, said)
+        or has_within(kept, aim.focused(said), rulebook.cough_count(route))
+    }
+
     if aim.is_hopeful(seat, message) { keep_shorter(edit kept, aim.focus(message), copy coughs) }
   }
 
@@ -150,8 +182,11 @@ pub fn words_in_play(party: Party) -> List<Set<Text>> {
   var in_play = List<Set<Text>>()
   for seat, guest in party.guests {
     invariant in_play.size == seat
+    invariant every earlier, words in in_play { has_words_in_play(words, party, earlier) }
 
-    holed = holed_words(party, seat, forms.flat_map(by_seat => by_seat[seat].keys()))
+    said = forms.flat_map(by_seat => by_seat[seat].keys())
+    holed = holed_words(party, seat, said)
+    proof holes_are_all_found(holed, said, party, seat)
     in_play.push(Set.of(guest.interests().filter(word => holed.any(heard => fits(word, heard)))))
   }
 
@@ -168,14 +203,32 @@ fn holed_words(party: Party, seat: Int, forms: [Text]) -> Set<hearing.Heard> {
   }
 
   var holed = Set<hearing.Heard>()
-  for form in forms {
-    var whisper = Whisper { said: [form], pace: party.pace_to(seat) }
-    for beat in 0..beat_count(whisper.said, whisper.pace) {
-      whisper.cough = beat
-      heard = whisper.heard(0)
-      if has_hole(heard) { holed.add(heard) }
+  for i, form in forms {
+    invariant every earlier in 0..i {
+      every beat: Int { has_hole_of(holed, [forms[earlier]], 0, pace, beat) }
     }
+
+    add_holes(edit holed, [form], party.pace_to(seat))
   }
 
   holed
+}
+
+fn add_holes(edit holed: Set<hearing.Heard>, said: Phrase, pace: Pace) {
+  require said.size == 1
+
+  claim every heard in old holed { holed.has(heard) }
+  claim every beat: Int { has_hole_of(holed, said, 0, pace, beat) } by {
+    rulebook.stray_cough_is_wasted([], said, pace, beat)
+  }
+
+  var whisper = Whisper { said: copy said, pace }
+  for beat in 0..beat_count(said, pace) {
+    invariant every heard in old holed { holed.has(heard) }
+    invariant every earlier in 0..beat { has_hole_of(holed, said, 0, pace, earlier) }
+
+    whisper.cough = beat
+    heard = whisper.heard(0)
+    if has_hole(heard) { holed.add(heard) }
+  }
 }

@@ -1,22 +1,51 @@
 // What the search knows at each seat, and why that still holds at the next.
 part of routes
 
-// Each message in `reach` gets to `seat` by its coughs, which go on from the turns that are `done`.
-spec fn is_sound(reach: Reach, party: Party, done: [Int?], seat: Int) -> Bool {
-  require seat <= party.guests.size
+// Each message in `reach` is hopeful, and gets to `seat` by its coughs, apart from the words that
+// are ignored. Those coughs go on from the turns that are `done`.
+spec fn is_sound(reach: Reach, aim: Aim, done: [Int?], seat: Int) -> Bool {
+  require 0 <= seat <= aim.party.guests.size
 
   every message, coughs in reach {
-    coughs.size == seat and rulebook.goes_on_from(coughs, done) and party.relayed(coughs) == message
+    coughs.size == seat
+      and rulebook.goes_on_from(coughs, done)
+      and aim.focused(aim.party.relayed(coughs)) == message
+      and aim.has_hope(seat, aim.party.relayed(coughs))
   }
 }
 
-// However the player goes on from `done` to `seat`, `reach` has their message in as few coughs.
-spec fn is_complete(reach: Reach, party: Party, done: [Int?], seat: Int) -> Bool {
-  require seat <= party.guests.size
+// However the player goes on from `done` to `seat`, if there's still hope then `reach` has their
+// message in as few coughs.
+spec fn is_complete(reach: Reach, aim: Aim, done: [Int?], seat: Int) -> Bool {
+  require 0 <= seat <= aim.party.guests.size
 
   every coughs: Coughs {
-    if coughs.size == seat and rulebook.goes_on_from(coughs, done) {
-      has_within(reach, party.relayed(coughs), rulebook.cough_count(coughs))
+    if coughs.size == seat
+        and rulebook.goes_on_from(coughs, done)
+        and aim.has_hope(seat, aim.party.relayed(coughs)) {
+      has_within(reach, aim.focused(aim.party.relayed(coughs)), rulebook.cough_count(coughs))
+    }
+  }
+}
+
+// Whether `kept` has nothing but hopeful messages from `reach`, each in focus.
+spec fn is_kept_from(kept: Reach, reach: Reach, aim: Aim, seat: Int) -> Bool {
+  require 0 <= seat <= aim.party.guests.size
+
+  every focused, coughs in kept {
+    any message, route in reach {
+      route == coughs and aim.has_hope(seat, message) and focused == aim.focused(message)
+    }
+  }
+}
+
+// Whether `kept` has every one of them.
+spec fn keeps_the_hopeful(kept: Reach, reach: Reach, aim: Aim, seat: Int) -> Bool {
+  require 0 <= seat <= aim.party.guests.size
+
+  every message, coughs in reach {
+    if aim.has_hope(seat, message) {
+      has_within(kept, aim.focused(message), rulebook.cough_count(coughs))
     }
   }
 }
@@ -50,26 +79,53 @@ spec fn has_each_turn(next: Reach, party: Party, seat: Int, said: [Text], spent:
   }
 }
 
-proof fn stays_complete(next: Reach, reach: Reach, party: Party, done: [Int?], seat: Int) {
-  require done.size <= seat < party.guests.size and is_complete(reach, party, done, seat)
+proof fn stays_sound(kept: Reach, next: Reach, reach: Reach, aim: Aim, done: [Int?], seat: Int) {
+  require done.size <= seat < aim.party.guests.size and is_sound(reach, aim, done, seat)
+  require comes_from(next, reach, aim.party, seat) and is_kept_from(kept, next, aim, seat + 1)
+
+  claim is_sound(kept, aim, done, seat + 1)
+
+  prove every message, coughs in next {
+    coughs.size == seat + 1
+      and rulebook.goes_on_from(coughs, done)
+      and aim.focused(aim.party.relayed(coughs)) == aim.focused(message)
+      and aim.has_hope(seat + 1, aim.party.relayed(coughs)) == aim.has_hope(seat + 1, message)
+  } by {
+    prove coughs.size == seat + 1 and rulebook.goes_on_from(coughs, done)
+    prove message
+      == aim.party.retold_at(seat, aim.focused(aim.party.relayed(coughs[..seat])), coughs[seat])
+    focus_loses_nothing(aim, coughs)
+  }
+}
+
+proof fn stays_complete(kept: Reach, next: Reach, reach: Reach, aim: Aim, done: [Int?], seat: Int) {
+  require done.size <= seat < aim.party.guests.size and is_complete(reach, aim, done, seat)
   require every said, coughs in reach {
-    has_each_turn(next, party, seat, said, rulebook.cough_count(coughs))
+    has_each_turn(next, aim.party, seat, said, rulebook.cough_count(coughs))
   }
 
-  claim is_complete(next, party, done, seat + 1)
+  require keeps_the_hopeful(kept, next, aim, seat + 1)
+
+  claim is_complete(kept, aim, done, seat + 1)
 
   // A chain is a shorter one, which `reach` has matched, and then one more turn.
   prove every coughs: Coughs {
-    if coughs.size == seat + 1 and rulebook.goes_on_from(coughs, done) {
-      has_within(next, party.relayed(coughs), rulebook.cough_count(coughs))
+    if coughs.size == seat + 1
+        and rulebook.goes_on_from(coughs, done)
+        and aim.has_hope(seat + 1, aim.party.relayed(coughs)) {
+      has_within(kept, aim.focused(aim.party.relayed(coughs)), rulebook.cough_count(coughs))
     }
   } by {
+    said = aim.party.relayed(coughs[..seat])
     prove rulebook.goes_on_from(coughs[..seat], done)
-    prove has_within(reach, party.relayed(coughs[..seat]), rulebook.cough_count(coughs[..seat]))
+    prove aim.party.relayed(coughs) == aim.party.retold_at(seat, said, coughs[seat])
+    hope_comes_from_hope(aim, seat, said, coughs[seat])
+    prove has_within(reach, aim.focused(said), rulebook.cough_count(coughs[..seat]))
     prove rulebook.cough_count(coughs)
       == rulebook.cough_count(coughs[..seat]) + Int(coughs[seat] is not none)
-    prove party.relayed(coughs)
-      == party.retold_at(seat, party.relayed(coughs[..seat]), coughs[seat])
+    retold = aim.party.retold_at(seat, aim.focused(said), coughs[seat])
+    prove has_within(next, retold, rulebook.cough_count(coughs))
+    focus_loses_nothing(aim, coughs)
   }
 }
 
@@ -86,6 +142,42 @@ spec fn has_hole_of(
   not rulebook.has_hole(said, word, pace, beat) or any heard in holed {
     every guess: Text {
       hearing.matches(guess, heard) == rulebook.fits(guess, said, word, pace, beat)
+    }
+  }
+}
+
+proof fn holes_are_all_found(holed: Set<hearing.Heard>, forms: [Text], party: Party, seat: Int) {
+  require 0 <= seat < party.guests.size
+  require every coughs: Coughs {
+    if coughs.size == seat {
+      every word in 0..party.opening.size { forms.has(party.relayed(coughs)[word]) }
+    }
+  }
+
+  spec pace = rulebook.pace_to(party.guests, seat)
+
+  require every form in forms {
+    every beat: Int { has_hole_of(holed, [form], 0, pace, beat) }
+  }
+
+  claim every guess: Text {
+    if party.is_in_play(seat, guess) {
+      any heard in holed { hearing.matches(guess, heard) }
+    }
+  }
+
+  prove every coughs: Coughs {
+    every beat: Int {
+      every word in 0..party.opening.size {
+        if coughs.size == seat { has_hole_of(holed, party.relayed(coughs), word, pace, beat) }
+      }
+    }
+  } by {
+    said = party.relayed(coughs)
+    drift.hole_is_the_same_alone(said, word, pace, beat)
+    prove forms.has(said[word])
+    if drift.shifted(said, word, beat) is some(alone) {
+      prove has_hole_of(holed, [said[word]], 0, pace, alone)
     }
   }
 }
