@@ -35,7 +35,7 @@ view Page() {
 
   <div class="app dark" on.keydown={press_key(event)}>
     <header>
-      if play.is_address_unknown { <Notice/> }
+      if notice.text() is some(words) { <Notice key={words} words={words}/> }
       <h1>"A Well Timed Cough"</h1>
       <Toolbar/>
     </header>

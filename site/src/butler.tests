@@ -1,6 +1,12 @@
 // Steps for page tests, which play by watching the page as a person would.
 import test_tabs { BrowserTab, css, open_tab, wait }
 
+pub const boot_table = "/?say=take+my+coat&guests=brine,furrow&target=take+my+boot"
+pub const pea_table = "/?say=hot+tea&guests=aria,furrow&target=hog+pea"
+
+pub const largest_table =
+  "/?say=bat+bet+big+boa+hog&guests=aria,lancet,sterling,roux,atlas,zora&target=bar+owl+buy+bee+ham"
+
 // This turns the sound off, since sound would move a test to Chromium, which is much slower.
 pub fn open(address: Str) -> BrowserTab {
   tab = open_tab(address)
@@ -33,6 +39,30 @@ pub fn cough_over(tab: BrowserTab, letters: Str) {
   tab.click("Start the whisper")
   wait_for_letters(tab, letters)
   tab.press("space")
+}
+
+// Does what the hints say at each guest's turn, by hand, until the message is back with the host.
+pub fn follow_hints(tab: BrowserTab) {
+  tab.type("Tempo", "By hand")
+  for _ in 0..tab.count(css(".place-card")) {
+    wait_for(tab, "Start the whisper")
+    tab.click("Hint")
+    hinted = tab.count(css(".hinted"))
+    if hinted == 0 {
+      tab.click("Let it pass")
+      continue
+    }
+
+    tab.click("Start the whisper")
+    for _ in 0..24 {
+      if tab.count(css(".hinted.flying")) == hinted and tab.count(css(".flying")) == hinted { break }
+      tab.press("right")
+    }
+
+    tab.press("space")
+  }
+
+  wait_for(tab, "Try again")
 }
 
 pub fn let_pass(tab: BrowserTab) {

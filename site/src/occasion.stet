@@ -1,14 +1,34 @@
 // Which dinner is being played, as the page's address gives it.
 import ./dinner { Dinner }
 import ./pot_luck { TableNumber }
+import ./private_dinner { Fault, Plan, PrivateDinner }
 import ./season { Invitation }
 
 pub type DinnerNumber = Int where 1 <= it <= 12
 
-pub type Occasion = in_season(number: DinnerNumber) | pot_luck(number: TableNumber)
+pub type Occasion =
+  | in_season(number: DinnerNumber)
+  | pot_luck(number: TableNumber)
+  | private(laid: PrivateDinner)
+
+// The values in an address, with a blank for each that it doesn't give.
+pub data Query { dinner: Text, table_number: Text, say: Text, guests: Text, target: Text }
+
+// Where an address leads. All but `named` open the usual dinner.
+pub type Destination = named(Occasion) | unnamed | unknown | unlaid(Fault)
+
+pub fn Query.destination(self) -> Destination {
+  if @dinner != "" or @table_number != "" {
+    return :named(parse(@dinner, @table_number) else return :unknown)
+  }
+
+  if @say == "" and @guests == "" and @target == "" { return :unnamed }
+  laid = PrivateDinner(Plan.read(@say, @guests, @target)) catch fault { return :unlaid(fault) }
+  :named(:private(laid))
+}
 
 // Reads the values of `?dinner=` and `?table=`.
-pub fn parse(dinner: Str, table_number: Str) -> Occasion? {
+fn parse(dinner: Str, table_number: Str) -> Occasion? {
   if dinner.to_int() is some(number) { return :in_season(try DinnerNumber.of(number)) }
   :pot_luck(try TableNumber.of(try table_number.to_int()))
 }
@@ -21,6 +41,7 @@ pub fn Occasion.dinner(self) -> Dinner {
   match self {
     :in_season(number) => invitation(number).dinner()
     :pot_luck(number) => pot_luck.dinner(number)
+    :private(laid) => laid.dinner
   }
 }
 
@@ -28,6 +49,7 @@ pub fn Occasion.title(self) -> Text {
   match self {
     :in_season(number) => "{number}. {invitation(number).title}"
     :pot_luck(number) => "Pot Luck, Table {number}"
+    :private(_) => "A Private Dinner"
   }
 }
 
@@ -36,6 +58,7 @@ pub fn Occasion.advice(self) -> Text {
     :in_season(number) => invitation(number).advice
     :pot_luck(_) =>
       "Whoever turned up, and whatever was said. This page's address gives a friend the same table."
+    :private(_) => "Somebody chose this company with care. There's a chain of coughs that works."
   }
 }
 
@@ -51,6 +74,7 @@ pub fn Occasion.aftermath(self) -> Text {
   match self {
     :in_season(number) => invitation(number).aftermath
     :pot_luck(number) => pot_luck_endings[number % pot_luck_endings.size]
+    :private(_) => "It's agreed that this must never leave the room."
   }
 }
 
@@ -58,6 +82,7 @@ pub fn Occasion.address(self) -> Href {
   match self {
     :in_season(number) => "?dinner={number}"
     :pot_luck(number) => "?table={number}"
+    :private(laid) => laid.plan().address()
   }
 }
 

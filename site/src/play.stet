@@ -1,7 +1,7 @@
 // The dinner that's being played, and the clock that carries its whisper round the table.
 import router
 import ./frames
-import ./occasion { Occasion }
+import ./occasion { Occasion, Query }
 import ./people
 import ./phrase
 import ./preferences
@@ -23,11 +23,16 @@ const double_click_ms = 500.0
 // This is settled when the page opens, so that a win doesn't move the player on by itself.
 var usual_occasion = Occasion.in_season(progress.first_undelivered())
 
-live query = (router.query("dinner") else "", router.query("table") else "")
-live named = occasion.parse(@query.0, @query.1)
-live asked_for = @named else @usual_occasion
+live query = Query {
+  dinner: router.query("dinner") else "",
+  table_number: router.query("table") else "",
+  say: router.query("say") else "",
+  guests: router.query("guests") else "",
+  target: router.query("target") else "",
+}
 
-pub live is_address_unknown = @named is none and @query != ("", "")
+pub live destination = @query.destination()
+live asked_for = if @destination is :named(named) { named } else { @usual_occasion }
 
 pub var occasion = @asked_for
 pub var round = Round(@occasion.dinner())

@@ -49,7 +49,7 @@ pub view Stage() {
       <Figure costume={costumes.butler} mood={butler_mood()}/>
       if play.phase == :waiting and play.seat == 0 { <text class="you" y="-72">"You"</text> }
     </g>
-    <TurningTable key={play.occasion.title()}/>
+    <TurningTable key="{play.occasion.address()}"/>
     <room.Gloom/>
     if @is_coughing { <Ahem/> }
     match play.phase {
