@@ -65,6 +65,16 @@ pub fn follow_hints(tab: BrowserTab) {
   wait_for(tab, "Try again")
 }
 
+// Wins the table at `boot_table`, with no help.
+pub fn deliver_boot(tab: BrowserTab) {
+  cough_over(tab, "c")
+  wait_for(tab, "Start the whisper")
+  tab.click("Start the whisper")
+  for letter in ["o", "a"] { wait_for_letters(tab, letter) }
+  tab.press("space")
+  wait_for(tab, "2 coughs, with no help. Par is 2.")
+}
+
 pub fn let_pass(tab: BrowserTab) {
   wait_for(tab, "Start the whisper")
   tab.click("Let it pass")

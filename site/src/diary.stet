@@ -1,5 +1,6 @@
 // The dialog in which the player picks a dinner.
 import widgets/dialog
+import ./guests { Guest }
 import ./occasion { Occasion }
 import ./play
 import ./progress { Stars }
@@ -29,10 +30,7 @@ pub view Diary(on.close) {
         >
           <b>{offered.title()}</b>
           <q>{invitation.target}</q>
-          <span class="company">
-            for guest in invitation.guests { <Cameo costume={costumes.of(guest)}/> }
-            <Stars count={progress.stars_at(i + 1)}/>
-          </span>
+          <Company guests={invitation.guests} stars={progress.stars_at(i + 1)}/>
         </button>
       }
     </div>
@@ -40,5 +38,39 @@ pub view Diary(on.close) {
       <span>"Or sit down with four guests and a target that are drawn by lot."</span>
       <button class="primary" on.click={choose(occasion.any_pot_luck())}>"Take pot luck"</button>
     </p>
+    <header class="own"><h2>"Your tables"</h2></header>
+    <OwnTables on.choose={on.close()}/>
   </dialog.Dialog>
+}
+
+view OwnTables(on.choose) {
+  if progress.own_tables.is_empty() {
+    <p class="none-yet">"The last twelve private dinners that you sit down to are kept here."</p>
+    return
+  }
+
+  <div class="invitations">
+    for i, entry in progress.own_tables key i {
+      <button
+        class="plain own-table"
+        aria-current={if play.occasion is :private(laid) and laid.plan() == entry.plan { "true" }}
+        on.click={
+          play.attend_again(entry.plan)
+          on.choose()
+        }
+      >
+        <b>{entry.plan.message}</b>
+        <q>{entry.plan.target}</q>
+        <small>{entry.plan.guests.map(guest => guest.title).join(", ")}</small>
+        <Company guests={entry.plan.guests} stars={entry.stars}/>
+      </button>
+    }
+  </div>
+}
+
+view Company(guests: [Guest], stars: Int) {
+  <span class="company">
+    for seat, guest in guests key seat { <Cameo costume={costumes.of(guest)}/> }
+    <Stars count={stars}/>
+  </span>
 }

@@ -1,4 +1,5 @@
 // The guests, and the words that each of them is always half expecting to hear.
+import json { Json }
 import ./phrase { Pace, parse }
 
 // A guest's pace is how they whisper, so it matters to whoever sits after them.
@@ -15,6 +16,8 @@ pub table Guest | title: Str      | pace: Pace {
   medium        | "Madame Zora"   | 2
   soprano       | "Dame Aria"     | 3
 }
+
+pub Guest is Json
 
 // A guest's words, with the favorite first. They're the same at every table.
 pub fn Guest.interests(self) -> [Text] { all_interests[Int(self)] }

@@ -5,6 +5,7 @@ import ./occasion { Occasion, Query }
 import ./people
 import ./phrase
 import ./preferences
+import ./private_dinner { Plan, PrivateDinner }
 import ./progress
 import ./round { Hint, Round }
 import ./sound
@@ -102,6 +103,9 @@ tested claim if @round.cough == @beat {
 // A guest is seen to say just what will go on round the table.
 tested claim if @phase == :decided { @retold == @party.relay(@round.done + [@round.cough]) }
 
+// The dinner that the page opens with doesn't go through `lay_table`.
+task arrive { sign_guest_book() }
+
 task follow_address {
   restart on @asked_for
 
@@ -113,8 +117,19 @@ pub fn attend(chosen: Occasion) {
   lay_table(chosen)
 }
 
+// What's saved may have been edited. If the table can't be laid, its address will say why.
+pub fn attend_again(plan: Plan) {
+  laid = PrivateDinner(plan) catch _ { return router.push(plan.address()) }
+  attend(:private(laid))
+}
+
+fn sign_guest_book() {
+  if @occasion is :private(laid) { progress.sit_down_to(laid.plan()) }
+}
+
 fn lay_table(chosen: Occasion) {
   @occasion = chosen
+  sign_guest_book()
   @has_had_help = false
   @round = Round(@occasion.dinner())
   @cards = @round.dinner.cards()
@@ -205,7 +220,12 @@ task send_letters {
 
 fn finish() {
   @was_helped = @has_had_help
-  if @occasion is :in_season(number) { progress.record(number, @stars) }
+  match @occasion {
+    :in_season(number) => progress.record(number, @stars)
+    :pot_luck(_) => {}
+    :private(laid) => progress.record_own(laid.plan(), @stars)
+  }
+
   @phase = :over
   sound.ending(@round.is_delivered())
 }

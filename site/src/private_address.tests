@@ -1,6 +1,6 @@
 // A private dinner opens from its address, and plays like any other.
 import test_tabs { css, role }
-import ./butler { boot_table, cough_over, follow_hints, largest_table, open, pea_table, wait_for }
+import ./butler { boot_table, deliver_boot, follow_hints, largest_table, open, pea_table }
 
 with test_tabs
 
@@ -12,14 +12,7 @@ test "an address opens its private dinner, which has cards, stars and a chain" {
   expect tab.texts(css(".goal q")) == ["take my coat", "take my boot"]
   expect tab.texts(css(".place-card h3")) == ["Captain Brine", "Farmer Furrow"]
   expect tab.texts(css(".in-target")) == ["boot"] and tab.is_visible("Par: 2 coughs")
-  cough_over(tab, "c")
-  butler.wait_for_bubble(tab, "boat")
-  wait_for(tab, "Start the whisper")
-  tab.click("Start the whisper")
-  butler.wait_for_letters(tab, "o")
-  butler.wait_for_letters(tab, "a")
-  tab.press("space")
-  wait_for(tab, "2 coughs, with no help. Par is 2.")
+  deliver_boot(tab)
   expect tab.attribute(css(".verdict .stars"), "aria-label") == "3 of 3 stars"
   expect tab.texts(css(".chain li:last-child q")) == ["take my boot"]
   tab.click("Next dinner")
@@ -55,6 +48,8 @@ test "a table that can't be laid opens the usual dinner, and says why" {
   tab = open("/?{query}")
   expect tab.is_visible("1. A Quiet Supper")
   expect tab.texts(role(:alert)) == ["That table can't be laid. {reason}"]
+  tab.click("Dinners")
+  expect tab.is_visible("Your tables") and tab.count(css(".own-table")) == 0
 }
 
 test "a value for dinner or table outranks a private table, and blanks ask for nothing" {

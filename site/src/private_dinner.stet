@@ -1,4 +1,5 @@
 // A dinner that a player has made up, and the address that gives it to a friend.
+import json { Json }
 import ./dinner { Dinner }
 import ./guests { Guest }
 import ./party { Party }
@@ -23,6 +24,7 @@ pub table Fault | reason: Str {
 
 // A table as it's asked for, which may not be one that can be laid.
 pub data Plan { message: Text, guests: List<Guest>, target: Text }
+pub Plan is Json
 
 // Like every Dinner, it has a target that some chain of coughs delivers.
 pub type PrivateDinner { pub readonly dinner: Dinner }

@@ -1,8 +1,10 @@
-// The player's best result at each of the season's dinners, which is kept in the browser.
+// The player's best results at the season's dinners and their own, which are kept in the browser.
 import icons { Icon }
 import json { Json }
 import storage
+import ./guest_book { Entry }
 import ./occasion { DinnerNumber }
+import ./private_dinner { Plan }
 import ./season
 
 pub type StarCount = Int where 0 <= it <= 3
@@ -33,6 +35,18 @@ pub fn first_undelivered() -> DinnerNumber {
   }
 
   1
+}
+
+live saved_tables = storage.slot("own-tables", List<Entry>())
+
+pub live own_tables = @saved_tables.value
+
+pub fn sit_down_to(plan: Plan) {
+  @saved_tables.change(entries => entries = guest_book.after_sitting(entries, plan))
+}
+
+pub fn record_own(plan: Plan, stars: StarCount) {
+  @saved_tables.change(entries => entries = guest_book.after_result(entries, plan, stars))
 }
 
 pub view Stars(count: Int) {

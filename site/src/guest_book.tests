@@ -1,0 +1,101 @@
+import test_tabs { BrowserTab, css, open_tab, role }
+import ./butler { boot_table, deliver_boot, follow_hints, let_pass, open, pea_table, wait_for }
+
+with test_tabs
+
+// Each of "Your tables", as its target and its stars.
+fn listed(tab: BrowserTab) -> List<Text> {
+  tab.click("Dinners")
+  targets = tab.texts(css(".own-table q"))
+  lines = List.filled_by(targets.size, i => {
+    stars = tab.attribute(css(".own-table:nth-child({i + 1}) .stars"), "aria-label")
+    "{targets[i]}: {stars else "no stars"}"
+  })
+
+  tab.click("Close")
+  lines
+}
+
+test "a table is kept with its best stars, which aren't the season's" {
+  tab = open(boot_table)
+  expect listed(tab) == ["take my boot: 0 of 3 stars"]
+  deliver_boot(tab)
+  tab.click("Try again")
+  follow_hints(tab)
+  tab.click("Try again")
+  for _ in 0..2 { let_pass(tab) }
+  wait_for(tab, "Not quite")
+  tab.visit("/")
+  expect tab.is_visible("1. A Quiet Supper") and listed(tab) == ["take my boot: 3 of 3 stars"]
+  tab.click("Dinners")
+  expect tab.is_visible("0 of 36 stars") and tab.texts(css(".own-table b")) == ["take my coat"]
+  expect tab.texts(css(".own-table small")) == ["Captain Brine, Farmer Furrow"]
+  expect tab.count(css(".own-table .cameo")) == 2
+}
+
+test "the same table moves to the top with its stars, and a thirteenth drops the oldest" {
+  set_time_limit(120s)
+  tab = open(boot_table)
+  deliver_boot(tab)
+  tab.visit(pea_table)
+  tab.visit("/?say=Take+My+Coat&guests=Brine,Furrow&target=TAKE+MY+BOOT")
+  expect listed(tab) == ["take my boot: 3 of 3 stars", "hog pea: 0 of 3 stars"]
+  for letter in "abcdefghijk".chars {
+    tab.visit("/?say={letter}+coat&guests=brine&target={letter}+boat")
+  }
+
+  others = "kjihgfedcba".bytes.map(letter => "{Char(letter)} boat: 0 of 3 stars")
+  expect listed(tab) == others + ["take my boot: 3 of 3 stars"]
+  tab.visit(pea_table)
+  tab.visit(boot_table)
+  expect listed(tab) == ["take my boot: 0 of 3 stars", "hog pea: 0 of 3 stars"] + others[..10]
+}
+
+test "another message, seating or target makes another entry" {
+  tab = open("/?say=coat&guests=brine,furrow&target=boat")
+  tab.visit(
+    each(
+      "/?say=moat&guests=brine,furrow&target=boat",
+      "/?say=coat&guests=furrow,brine&target=boat",
+      "/?say=coat&guests=brine,furrow&target=goat",
+    )
+  )
+
+  expect listed(tab).size == 2
+}
+
+test "picking a table opens it and moves it to the top, and so does Back" {
+  tab = open(boot_table)
+  tab.visit(pea_table)
+  tab.click("Dinners")
+  expect tab.texts(css(".own-table[aria-current] q")) == ["hog pea"]
+  tab.click(css(".own-table", showing: "take my boot"))
+  expect tab.address() == boot_table
+    and tab.texts(css(".goal q")) == ["take my coat", "take my boot"]
+  expect listed(tab) == ["take my boot: 0 of 3 stars", "hog pea: 0 of 3 stars"]
+  tab.back()
+  expect listed(tab) == ["hog pea: 0 of 3 stars", "take my boot: 0 of 3 stars"]
+}
+
+test "two tabs that play at once keep each other's tables and stars" {
+  tab = open(boot_table)
+  other = open_tab(pea_table)
+  other.set_frame_rate(10)
+  other.click("Hint")
+  deliver_boot(tab)
+  follow_hints(other)
+  for each_tab in [tab, other] {
+    expect listed(each_tab) == ["hog pea: 2 of 3 stars", "take my boot: 3 of 3 stars"]
+  }
+}
+
+test "a saved table that can't be delivered doesn't open" {
+  tab = open("/?dinner=2")
+  plan = `{"message": "take my coat", "guests": ["farmer", "sailor"], "target": "take my boot"}`
+  tab.store(:local, "own-tables", "[\{\"plan\": {plan}, \"stars\": 1}]")
+  tab.click("Dinners")
+  tab.click(css(".own-table"))
+  expect tab.is_visible("1. A Quiet Supper")
+  expect tab.texts(role(:alert))
+    == ["That table can't be laid. No chain of coughs delivers that target."]
+}
