@@ -23,6 +23,9 @@ view Page() {
   var listener = shortcuts.Listener()
 
   fn press_key(event: KeyEvent) {
+    // A dialog keeps its keys, unless the control that had the focus has just gone.
+    if play.is_paused { return }
+
     // Space coughs wherever the focus is. Between whispers, it's left to the control that has it.
     if event.key == " " and (play.phase == :whispering or event.target_is_self) {
       controls.press_space(event)

@@ -55,7 +55,10 @@ pub fn follow_hints(tab: BrowserTab) {
 
     tab.click("Start the whisper")
     for _ in 0..24 {
-      if tab.count(css(".hinted.flying")) == hinted and tab.count(css(".flying")) == hinted { break }
+      if tab.count(css(".hinted.flying")) == hinted and tab.count(css(".flying")) == hinted {
+        break
+      }
+
       tab.press("right")
     }
 

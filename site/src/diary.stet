@@ -8,7 +8,7 @@ import ./scene/costumes
 import ./scene/figure { Cameo }
 import ./season
 
-pub view Diary(on.close) {
+pub view Diary(on.close, on.lay) {
   fn choose(chosen: Occasion) {
     play.attend(chosen)
     on.close()
@@ -38,7 +38,10 @@ pub view Diary(on.close) {
       <span>"Or sit down with four guests and a target that are drawn by lot."</span>
       <button class="primary" on.click={choose(occasion.any_pot_luck())}>"Take pot luck"</button>
     </p>
-    <header class="own"><h2>"Your tables"</h2></header>
+    <header class="own">
+      <h2>"Your tables"</h2>
+      <button class="primary" on.click={on.lay()}>"Lay your own table"</button>
+    </header>
     <OwnTables on.choose={on.close()}/>
   </dialog.Dialog>
 }

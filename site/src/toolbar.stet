@@ -2,11 +2,13 @@
 import icons { Icon }
 import ./controls
 import ./diary { Diary }
+import ./draft { Draft }
 import ./help { Help }
+import ./laying { Laying }
 import ./play
 import ./preferences { Tempo }
 
-type Sheet = diary | help
+type Sheet = diary | help | laying(start: Draft)
 
 var sheet: Sheet? = none
 
@@ -45,5 +47,8 @@ pub view Toolbar() {
     </button>
   </div>
   if @sheet == :help { <Help on.close={show(none)}/> }
-  if @sheet == :diary { <Diary on.close={show(none)}/> }
+  if @sheet == :diary {
+    <Diary on.close={show(none)} on.lay={show(:laying(Draft()))}/>
+  }
+  if @sheet is some(:laying(start)) { <Laying start={start} on.close={show(none)}/> }
 }
