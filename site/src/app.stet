@@ -12,9 +12,12 @@ import ./play
 import ./ribbon { Ribbon }
 import ./round { Round }
 import ./scene/stage { Stage }
+import ./sharing { BrowserCopier, Copier }
 import ./toolbar { Toolbar }
 
 const config = site.Config { base: "./" }
+
+with Copier = BrowserCopier {}
 
 // No handler or task gets round `play.cough`, which coughs on the beat that's drawn.
 claim never uses Round.cough_on except [play.cough]

@@ -4,10 +4,11 @@ import ./narration
 import ./play
 import ./scene/costumes
 import ./scene/figure { Cameo }
+import ./sharing { Sharing }
 import ./standings { Standing }
 
 // Upright or on its side, as app.css has them.
-const phone = "(width < 56rem), (34rem <= width < 62rem) and (height < 30rem)"
+pub const phone = "(width < 56rem), (34rem <= width < 62rem) and (height < 30rem)"
 
 pub view Cards() {
   task follow_whisper {
@@ -24,6 +25,7 @@ pub view Cards() {
     <span class="advice">"Par: {play.round.dinner.par().with_noun("cough", "coughs")}"</span>
   </header>
   <p class="advice">{play.occasion.advice()}</p>
+  <Sharing/>
   <ol class="cards" aria-label="Place cards">
     for seat, guest in play.party.guests key seat { <Card seat={seat} guest={guest}/> }
   </ol>

@@ -7,6 +7,7 @@ import ./phrase
 import ./play
 import ./round { Round }
 import ./scene/figure { Cameo, Mood }
+import ./sharing { Sharing }
 import ./tiles
 
 pub view Chain() {
@@ -48,6 +49,7 @@ pub view Chain() {
       if @shows_solution { "Show my own chain" } else { "Show the shortest chain" }
     </button>
   }
+  <Sharing/>
 }
 
 view Link(person: Person, step: Int, mood: Mood = :calm, children: view()) {

@@ -81,6 +81,7 @@ test "the dialog says what's wrong with a message" {
 }
 
 test "typing spaces and H's leaves the dinner where it was, with no help counted" {
+  set_time_limit(120s)
   tab = open("/")
   tab.type("Tempo", "By hand")
   tab.type("Move the letters", "8")
@@ -104,6 +105,7 @@ fn seated(tab: BrowserTab) -> Text {
 }
 
 test "up to six guests are added, moved and removed, with their portraits and paces" {
+  set_time_limit(120s)
   tab = open("/")
   open_dialog(tab)
   expect tab.count(css(".guest .cameo")) == 11

@@ -7,6 +7,7 @@ import ./help { Help }
 import ./laying { Laying }
 import ./play
 import ./preferences { Tempo }
+import ./private_dinner { PrivateDinner }
 
 type Sheet = diary | help | laying(start: Draft)
 
@@ -17,6 +18,8 @@ fn show(next: Sheet?) {
   play.set_paused(next is not none)
   if next is none { controls.refocus() }
 }
+
+pub fn change_table(laid: PrivateDinner) { show(:laying(Draft.of(laid))) }
 
 pub view Toolbar() {
   <div class="toolbar">
