@@ -75,6 +75,7 @@ aside :global(h2) { font-size: 1.3rem; letter-spacing: 0 }
   .deck { display: contents }
   .deck :global(.ribbon) { --tile: min(1.75rem, 96cqw / var(--places)); grid-area: ribbon; padding-block: 0.55rem 0.2rem }
   .deck :global(.narration) { grid-area: narration; padding-inline: 0.5rem; font-size: 0.9rem; line-height: 1.2 }
+  .deck :global(.wordy) { font-size: 0.72rem; line-height: 1.1 }
   .deck :global(input) { grid-area: slider; width: calc(100% - 1rem); height: 2.75rem }
   .deck :global(.controls) { grid-area: controls; gap: 0.35rem; padding-inline: 0.5rem }
   .deck :global(.controls button) { flex: auto; min-height: 2.75rem }

@@ -16,7 +16,7 @@ input { width: min(100%, 24rem); font-size: 1.15rem }
 .menu small { padding-left: 0.6rem; color: var(--faded); font-size: 0.85rem; font-style: italic }
 select { width: 6rem; height: 2.75rem; color: var(--gold); font-size: inherit; font-weight: 700 }
 select[aria-busy="true"] { opacity: 0.5; transition: opacity 0.2s 0.2s }
-.fixed { line-height: 2.75rem }
+.fixed { padding-block: 0.55rem; overflow-wrap: anywhere }
 
 footer { display: flex; flex-wrap: wrap; gap: 0.5rem 1rem; justify-content: end; align-items: center; padding-top: 0.8rem; border-top: 1px solid var(--rule) }
 footer button { height: 2.75rem; padding-inline: 1.4rem }

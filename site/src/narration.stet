@@ -68,5 +68,10 @@ fn line() -> Text {
 pub fn pace_words(pace: Int) -> Text { "{pace.with_noun("letter", "letters")} at a time" }
 
 pub view Narration() {
-  <p class="narration" role="status">{line()}</p>
+  live said = line()
+
+  // A player's own words can be far longer than the season's, and a phone has little room to spare.
+  live is_wordy = play.occasion is :private(_) and @said.size > 100
+
+  <p class="narration" class.wordy={@is_wordy} role="status">{@said}</p>
 }

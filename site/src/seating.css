@@ -12,8 +12,9 @@
 
 /* A row's handle is drawn by its background, which style.css would paint over. */
 .seats :global(li > button:first-child) { background: revert-layer }
-.seats :global(li) { gap: 0; padding: 0.15rem }
-.seats .icon { flex: none; width: 2.5rem; height: 2.75rem }
+.seats { gap: 0.25rem }
+.seats :global(li) { gap: 0; padding: 0.1rem }
+.seats .icon { flex: none; width: 2.5rem; height: 2.5rem }
 .nobody { padding: 1rem; border: 1px dashed var(--rule); border-radius: 0.5rem; color: var(--faded); text-align: center }
 
 @media (width < 46rem) {

@@ -6,7 +6,7 @@ import ./phrase
 
 with test_tabs
 
-fn open_phone(address: Str, width: Int, height: Int) -> BrowserTab {
+pub fn open_phone(address: Str, width: Int, height: Int) -> BrowserTab {
   tab = open_blank_tab()
   tab.add_touch_screen()
   tab.resize(width, height)
@@ -17,7 +17,7 @@ fn open_phone(address: Str, width: Int, height: Int) -> BrowserTab {
   tab
 }
 
-fn is_inside(box: BoundingBox, frame: BoundingBox) -> Bool {
+pub fn is_inside(box: BoundingBox, frame: BoundingBox) -> Bool {
   frame.x <= box.x
     and box.x + box.width <= frame.x + frame.width
     and frame.y <= box.y
@@ -113,6 +113,28 @@ test "the whole game shows at every dinner, from the first whisper to the last" 
     tab.type("Move the letters", "{phrase.start_of(opening, opening.size - 1)}")
     tab.press("space")
   })
+}
+
+test "the whole game shows at a private dinner, even with the widest words" {
+  set_time_limit(300s)
+  (address, beat) = each(
+    (butler.pea_table, 4),
+    (butler.largest_table, 16),
+    ("/?say=wmwmwmwmwmwmwmwmwm+bow&guests=aria,furrow&target=wmwmwmwmwmwmwmwmwm+cow", 19),
+    ("/?say=wmwmwmwmw+mwmwmwmw+bow&guests=aria,furrow&target=wmwmwmwmw+mwmwmwmw+cow", 10),
+  )
+
+  tab = open_phone(address, 667, 375)
+  tab.type("Tempo", "By hand")
+  watch_dinner(tab, [(667, 375)], () => {
+    tab.type("Move the letters", "{beat}")
+    tab.press("space")
+  })
+
+  expect is_inside(tab.bounding_box(css(".bubble text")), tab.bounding_box(css(".bubble")))
+  window = BoundingBox { x: 0.0, y: 0.0, width: 667.0, height: 375.0 }
+  expect is_inside(tab.bounding_box(css(".outcome")), window)
+  expect not tab.overflows_horizontally(css("html"))
 }
 
 test "the whole game shows at every tempo, and on a larger phone" {

@@ -123,10 +123,20 @@ view Bubble(text: Str) {
   live width = 56 + text.size * 21
   live left = max(-200 - @width / 2, -280)
 
+  // A player's own message may be full of M's and W's, which have to be squeezed to fit.
+  live is_wide = text.bytes.count(letter => letter is 'm' | 'w') > 4
+
   if text.is_empty() { return }
   <g class="bubble">
     <rect x={@left} y="10" width={@width} height="54" rx="27"/>
     <path d="M-172 62 L-180 96 L-204 62Z"/>
-    <text x={@left + @width / 2} y="48">{text}</text>
+    <text
+      x={@left + @width / 2}
+      y="48"
+      textLength={if @is_wide { @width - 40 }}
+      lengthAdjust="spacingAndGlyphs"
+    >
+      {text}
+    </text>
   </g>
 }
