@@ -27,6 +27,10 @@ pub view Help(on.close) {
       "There's a star for delivering the target, one for doing it in par, which is the fewest coughs that will do, and one for needing no help."
     </p>
     <p>"If you'd rather think than race, set the tempo to “By hand”."</p>
+    <p>
+      <b>"To make a puzzle for a friend,"</b>
+      " open “Dinners” and lay your own table. Write a message, seat up to six guests, and pick the target from the words that they can be made to say. Sit down, and “Copy link” gives you an address to send. Your last twelve are kept under “Your tables”."
+    </p>
     <shortcuts.Sheet commands={controls.commands}/>
   </dialog.Dialog>
 }

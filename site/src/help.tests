@@ -11,3 +11,9 @@ test "the game's keys do nothing until the help is closed" with test_tabs {
   tab.press("space")
   expect tab.is_visible("Cough!")
 }
+
+test "the help explains how to lay a table" with test_tabs {
+  tab = open("/")
+  tab.click("How to play")
+  expect tab.has_text(test_tabs.css("dialog"), "open “Dinners” and lay your own table")
+}
