@@ -2,6 +2,7 @@
 import ./aim { Aim, Wish }
 import ./drift
 import ./party { Coughs, Party }
+import ./phrase { Phrase }
 import ./routes
 import ./rulebook
 
@@ -34,6 +35,17 @@ pub fn offers(party: Party, chosen: [Text?], word: Int) -> List<Text> {
   wishes = List.filled_by(chosen.size, other => wish_for(chosen[other], other == word))
   endings = routes.endings(Aim(copy party, wishes), [])
   Set.of(endings.keys().map(ending => ending[word])).keys().sorted()
+}
+
+// If the last menu is filled with a word that it offers, the player has a target that can be won.
+pub proof fn full_menus_can_be_won(party: Party, chosen: Choices, word: Int, target: Phrase) {
+  require chosen.size == party.opening.size
+    and target.size == chosen.size
+    and 0 <= word < chosen.size
+  require every other, choice in chosen { other == word or choice == target[other] }
+  require offers(party, chosen, word).has(target[word])
+
+  claim party.can_deliver([], target)
 }
 
 fn wish_for(choice: Text?, is_asked_about: Bool) -> Wish {

@@ -37,8 +37,27 @@ spec fn are_all_different(guests: [Guest]) -> Bool {
   }
 }
 
+spec fn is_allowed(party: Party, target: [Text]) -> Bool {
+  1 <= party.guests.size <= 6
+    and are_all_different(party.guests)
+    and target != party.opening
+    and party.can_deliver([], target)
+}
+
 // The dialog, an address and a saved table all come through here.
 pub fn PrivateDinner.new(plan: Plan) -> PrivateDinner {
+  // It's the table that was asked for.
+  claim if succeeds {
+    result.dinner.party.opening == parse(tidy(plan.message))
+      and result.dinner.party.guests == plan.guests
+      and result.dinner.target == parse(tidy(plan.target))
+  }
+
+  // No table that keeps the rules is refused.
+  claim if tidy(plan.message) returns said and tidy(plan.target) returns wanted {
+    succeeds == is_allowed(Party { opening: parse(said), guests: plan.guests }, parse(wanted))
+  }
+
   opening = parse(tidy(plan.message))
   if opening.is_empty() { fail Fault.no_message }
   if plan.guests.is_empty() { fail Fault.no_guests }
