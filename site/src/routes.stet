@@ -131,6 +131,8 @@ pub fn endings(aim: Aim, done: [Int?]) -> Reach {
   var reach = narrowed(aim, done.size, start)
   for seat in done.size..aim.party.guests.size {
     invariant is_sound(reach, aim, done, seat)
+
+    // This is why no hopeful chain is missed, and why none is longer than it need be.
     invariant is_complete(reach, aim, done, seat)
 
     spec before = reach
@@ -152,7 +154,6 @@ fn narrowed(aim: Aim, seat: Int, reach: Reach) -> Reach {
 
   var kept = Map<Phrase, Coughs>()
   for message, coughs in reach {
-    invariant is_kept_from(kept, reach, aim, seat)
     invariant every said, route in reach {
       _rest.has(said)
         or not aim.has_hope(seat, said)
@@ -218,13 +219,10 @@ fn add_holes(edit holed: Set<hearing.Heard>, said: Phrase, pace: Pace) {
   require said.size == 1
 
   claim every heard in old holed { holed.has(heard) }
-  claim every beat: Int { has_hole_of(holed, said, 0, pace, beat) } by {
-    rulebook.stray_cough_is_wasted([], said, pace, beat)
-  }
+  claim every beat: Int { has_hole_of(holed, said, 0, pace, beat) }
 
   var whisper = Whisper { said: copy said, pace }
   for beat in 0..beat_count(said, pace) {
-    invariant every heard in old holed { holed.has(heard) }
     invariant every earlier in 0..beat { has_hole_of(holed, said, 0, pace, earlier) }
 
     whisper.cough = beat

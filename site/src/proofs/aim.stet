@@ -76,11 +76,7 @@ proof fn holes_are_few(said: [Text], pace: Int, cough: Int?, count: Int) {
       and 2 * holes - 1 <= pace
       and rulebook.place_of(said, count, 0) > beat - pace + 2 * holes)
 
-  if count > 0 {
-    holes_are_few(said, pace, cough, count - 1)
-    prove rulebook.place_of(said, count, 0)
-      == rulebook.place_of(said, count - 1, 0) + said[count - 1].size + 1
-  }
+  if count > 0 { holes_are_few(said, pace, cough, count - 1) }
 }
 
 proof fn only_a_hole_changes_a_word(party: Party, seat: Int, said: [Text], word: Int, cough: Int?) {
@@ -102,7 +98,6 @@ proof fn each_hole_meets_one_need(aim: Aim, seat: Int, said: [Text], cough: Int?
     each_hole_meets_one_need(aim, seat, said, cough, word)
     only_a_hole_changes_a_word(aim.party, seat, said, word, cough)
     drift.word_is_taken_alone(aim.party, seat, said, word, cough)
-    prove drift.is_steady(aim.needs[word][seat], aim.needs[word][seat + 1], aim.party, seat)
   }
 }
 
@@ -117,23 +112,12 @@ pub proof fn hope_comes_from_hope(aim: Aim, seat: Int, said: [Text], cough: Int?
   holes_are_few(said, rulebook.pace_to(aim.party.guests, seat), cough, said.size)
 }
 
-proof fn nothing_is_needed(aim: Aim, seat: Int, message: [Text], count: Int) {
-  require 0 <= seat <= aim.party.guests.size and 0 <= count <= message.size == aim.wishes.size
-
-  claim (aim.needed_by(seat, message, count) == 0)
-    == every word in 0..count { drift.need_of(aim.needs[word][seat], message[word]) == 0 }
-
-  if count > 0 { nothing_is_needed(aim, seat, message, count - 1) }
-}
-
 pub proof fn hope_is_met_at_the_host(aim: Aim) {
   spec last = aim.party.guests.size
   claim every coughs: Coughs {
     if coughs.size == last {
       aim.has_hope(last, aim.party.relayed(coughs)) == aim.is_met_by(coughs)
     }
-  } by {
-    nothing_is_needed(aim, last, aim.party.relayed(coughs), aim.wishes.size)
   }
 }
 
@@ -159,7 +143,6 @@ pub proof fn focus_loses_nothing(aim: Aim, coughs: [Int?]) {
   claim aim.has_hope(seat + 1, retold) == aim.has_hope(seat + 1, whole)
 
   drift.shape_is_kept(aim.party, coughs[..seat])
-  prove whole == aim.party.retold_at(seat, said, coughs[seat])
   prove every word, wish in aim.wishes { wish == :ignored or retold[word] == whole[word] } by {
     if wish != :ignored {
       drift.other_words_dont_matter(aim.party, seat, aim.focused(said), said, word, coughs[seat])

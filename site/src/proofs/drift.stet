@@ -44,14 +44,6 @@ pub proof fn shape_is_kept(party: Party, coughs: [Int?]) {
   if coughs.size > 0 { shape_is_kept(party, coughs[..coughs.size - 1]) }
 }
 
-proof fn starts_are_the_same(a: [Text], b: [Text], word: Int) {
-  require is_same_shape(a, b) and 0 <= word <= a.size
-
-  claim rulebook.place_of(a, word, 0) == rulebook.place_of(b, word, 0)
-
-  if word > 0 { starts_are_the_same(a, b, word - 1) }
-}
-
 pub proof fn other_words_dont_matter(
   party: Party,
   seat: Int,
@@ -65,7 +57,6 @@ pub proof fn other_words_dont_matter(
 
   claim party.retold_at(seat, a, cough)[word] == party.retold_at(seat, b, cough)[word]
 
-  starts_are_the_same(a, b, word)
   word_is_taken_alone(party, seat, a, word, cough)
   word_is_taken_alone(party, seat, b, word, cough)
 }
@@ -105,7 +96,6 @@ proof fn no_form_is_missed(
     prove reached.has(said[word])
     prove party.relayed(coughs) == party.retold_at(seat, said, coughs[seat])
     word_is_taken_alone(party, seat, said, word, coughs[seat])
-    prove next.has(taken_alone(party, seat, said[word], shifted(said, word, coughs[seat])))
   }
 }
 

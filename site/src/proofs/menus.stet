@@ -29,9 +29,6 @@ proof fn word_stays(party: Party, word: Int, coughs: Coughs) {
       party.pace_to(seat),
       none,
     )
-    if coughs[seat] is some(beat) {
-      prove party.retold_at(seat, party.opening, beat)[word] == party.opening[word]
-    }
   }
 }
 

@@ -91,9 +91,6 @@ proof fn stays_sound(kept: Reach, next: Reach, reach: Reach, aim: Aim, done: [In
       and aim.focused(aim.party.relayed(coughs)) == aim.focused(message)
       and aim.has_hope(seat + 1, aim.party.relayed(coughs)) == aim.has_hope(seat + 1, message)
   } by {
-    prove coughs.size == seat + 1 and rulebook.goes_on_from(coughs, done)
-    prove message
-      == aim.party.retold_at(seat, aim.focused(aim.party.relayed(coughs[..seat])), coughs[seat])
     focus_loses_nothing(aim, coughs)
   }
 }
@@ -117,12 +114,9 @@ proof fn stays_complete(kept: Reach, next: Reach, reach: Reach, aim: Aim, done: 
     }
   } by {
     said = aim.party.relayed(coughs[..seat])
-    prove rulebook.goes_on_from(coughs[..seat], done)
     prove aim.party.relayed(coughs) == aim.party.retold_at(seat, said, coughs[seat])
     hope_comes_from_hope(aim, seat, said, coughs[seat])
     prove has_within(reach, aim.focused(said), rulebook.cough_count(coughs[..seat]))
-    prove rulebook.cough_count(coughs)
-      == rulebook.cough_count(coughs[..seat]) + Int(coughs[seat] is not none)
     retold = aim.party.retold_at(seat, aim.focused(said), coughs[seat])
     prove has_within(next, retold, rulebook.cough_count(coughs))
     focus_loses_nothing(aim, coughs)
@@ -175,7 +169,6 @@ proof fn holes_are_all_found(holed: Set<hearing.Heard>, forms: [Text], party: Pa
   } by {
     said = party.relayed(coughs)
     drift.hole_is_the_same_alone(said, word, pace, beat)
-    prove forms.has(said[word])
     if drift.shifted(said, word, beat) is some(alone) {
       prove has_hole_of(holed, [said[word]], 0, pace, alone)
     }
