@@ -7,7 +7,7 @@ the hole with a word of their own, so that "pass the salt" can come back as "jai
 It's written in Stet, whose pages are experimental, and has only been tried in Chromium.
 
     stet run --watch    # serves the page, and needs Node 22.15 or later
-    stet test           # runs the tests
+    stet test           # runs the tests, and with --scripts times the largest tables in Chromium
     stet prove          # proves the claims
     stet release        # writes the site to site/dist
 
@@ -23,7 +23,7 @@ The exception is that between whispers, Space presses any button that has the fo
 
 There's a season of twelve dinners, and 999 pot luck tables that are made up from their numbers,
 of which 700 are different. Each has its own address, such as `?dinner=7` or `?table=41`. The
-season's stars and your settings are kept in the browser.
+season's stars, your own tables and your settings are kept in the browser.
 
 ## Laying your own table
 
@@ -79,6 +79,14 @@ of any size. The proofs are for calls that return.
   there's none, it names the latest turn from which there is one (round.stet).
 - **A place card is enough to tell what its guest will say,** however the player coughs. It has only
   their words, in their order, with every one that could fit a hole at that table (dinner.stet).
+- **A menu offers a word exactly when some chain delivers it along with the other words chosen,**
+  in alphabetical order. So once the last menu is filled, the target can be won. A word has a menu
+  just when some chain can change it (menus.stet).
+- **A private dinner's target can be delivered, and isn't its message.** It has one to six guests,
+  with none twice. It's the table that was asked for, and no table that keeps those rules is refused
+  once its phrases have been tidied (private_dinner.stet). Tidying them is only tested.
+- **Sitting down puts a table first in "Your tables",** with the stars that it had, ahead of the
+  latest eleven others. A result can only raise that table's own stars (guest_book.stet).
 
 The proofs stop where the page's vars and views begin. The compiler checks that only `play.cough`
 asks a round for a cough (app.stet). These are only tested.
@@ -96,8 +104,17 @@ asks a round for a cough (app.stet). These are only tested.
 - That each of the season's targets can be reached, and each pot luck number gives a dinner.
 - That each pot luck number still gives the opening, guests, target and par that it always has.
   pot_luck.tests keeps a digest of all 999, so an edit to a word list that changes one fails it.
+- That the season and 111 pot luck tables have the cards, chains and hints that they always had.
+- That a private dinner's address gives the same message, seating, target and par. That's tried on
+  generated tables, and from one browser to another. The slow model checks generated menus too.
+- That the dialog shows the menus for the present choices, blanks them when it should, and works by
+  keyboard and on a phone.
+- That the largest private tables keep within five seconds, and that the search for the menus
+  doesn't hold up typing (test/in_good_time.py). On four cores, the slowest that a search could find
+  opens in 0.4 seconds, gives a hint in 0.2, and fills its menus in 0.9. No real phone was tried.
 - That the keys work from every control, and that no window crops the writing in the picture.
-- That a phone on its side shows the whole game, which is measured through each dinner of the season.
+- That a phone on its side shows the whole game, which is measured through each dinner of the season
+  and four private ones.
 - That a double click doesn't cough, and that other presses do.
 - That the dinner stands still behind a dialog.
 - Which dinner an address opens, and that one which leads to none says so. The notice is marked as
@@ -131,6 +148,13 @@ One test plays with the sound on, but none checks how it sounds.
   with a notice at the top. That's an alert for screen readers, and play goes on under it. It goes
   when it's dismissed or a dinner is picked, and comes back with the address. A blank, as in
   `?table=`, isn't a value. If `dinner` is a number, `table` is ignored.
+- A private table's address is refused for the first fault that's found: in the guests' names, the
+  message, the seating, the target, and then the chain. A target of another length or number of
+  words only lacks a chain. Names are separated by commas alone, with no spaces.
+- Coming to a private dinner by a reload or by Back counts as sitting down to it. A win at one that
+  another tab has pushed off the list doesn't bring it back.
+- Until its search is done, a menu offers only its blank and the word that's chosen.
+- "Change this table" and "Copy link" are beside the cards, and under the chain once it's revealed.
 - A phone on its side, from 667 by 375 up, shows the target, the picture, the row of letters, the
   narration, the buttons and the slider together, with no scrolling. The place cards are below them.
   That layout is for windows under 480 pixels high, and from 544 to 991 wide.
@@ -143,14 +167,18 @@ It's all in site/src.
 |-|-|
 | The rules | phrase, hearing, party, dinner and round |
 | What they're proved against | rulebook, with the search's proof in proofs/ |
-| The puzzles | guests, season, pot_luck and occasion, with the search in routes |
+| The search | routes, which aim and drift keep short |
+| The puzzles | guests, season, pot_luck and occasion |
+| A player's own | private_dinner, menus, draft and guest_book |
 | The state | play, progress and preferences |
 | What to show | tiles and standings |
 | The picture | scene/ |
 | The rest of the page | app, and the views that it imports |
 
-The page uses Stet's look, icons, dialog and shortcuts. It leaves out extra/data_table, since the
-cards and the chain are lists in seating order, with no columns to sort or filter. It leaves out
-toasts, since one would float over the game, and couldn't be taken away when a dinner is picked
-unless it had a second button. Space has its own handler beside the shortcuts, since it has to cough
-even while a button has the focus.
+The page uses Stet's look, icons, dialog, shortcuts and extra/sortable. Each row of the seating also
+has arrows, since a handle doesn't show that it works without dragging. It leaves out
+extra/data_table, since the cards, the chain and "Your tables" are lists in a fixed order, with no
+columns to sort or filter. It leaves out combobox, since all eleven guests should be seen at once,
+and a plain select suits a menu of words. It leaves out toasts, since one would float over the game,
+and couldn't be taken away when a dinner is picked unless it had a second button. Space has its own
+handler beside the shortcuts, since it has to cough even while a button has the focus.
