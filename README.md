@@ -52,6 +52,17 @@ table, the usual dinner opens, with a notice that says why.
 first, with their best stars. The same message, seating and target make one entry. A thirteenth
 drops the oldest, with its stars. They never count toward the season's 36.
 
+## One more guest
+
+After "Delivered!" at any dinner with fewer than six guests, "One more guest" starts a private
+dinner with the same message and target. A newcomer squeezes in, and the others keep their order.
+The narration says who has turned up uninvited, until the first whisper starts, a hint is asked for,
+or another dinner opens. The browser's Back returns to the start of the dinner just won.
+
+Who comes is left to chance, and so is their seat, but **only among the seats that leave the target
+in reach.** A newcomer sets the pace at which the next guest hears, and that can spoil every chain.
+The last seat never does, so anyone can come.
+
 ## The rules that it keeps
 
 rulebook.stet writes the rules out plainly, and the game's code is proved to follow them at a table
