@@ -31,7 +31,7 @@ pub type PrivateDinner { pub readonly dinner: Dinner }
   claim 1 <= @dinner.party.guests.size <= 6 and are_all_different(@dinner.party.guests)
   claim @dinner.target != @dinner.party.opening
 
-spec fn are_all_different(guests: [Guest]) -> Bool {
+pub fn are_all_different(guests: [Guest]) -> Bool {
   every later in 0..guests.size {
     every earlier in 0..later { guests[earlier] != guests[later] }
   }
@@ -71,6 +71,16 @@ pub fn PrivateDinner.new(plan: Plan) -> PrivateDinner {
   if target == opening { fail Fault.unchanged }
   party = Party { opening, guests: plan.guests }
   PrivateDinner { dinner: Dinner.aiming_at(party, target) else fail Fault.no_chain }
+}
+
+// For a dinner that's known to keep the rules, which saves searching for its chain again.
+pub fn PrivateDinner.of(take dinner: Dinner) -> PrivateDinner {
+  proved require 1 <= dinner.party.guests.size <= 6 and are_all_different(dinner.party.guests)
+  proved require dinner.target != dinner.party.opening
+
+  claim identical(result.dinner, dinner)
+
+  PrivateDinner { dinner }
 }
 
 // However a table was asked for, this is the same for the same message, seating and target.
