@@ -53,12 +53,17 @@ fn advise(hint: Hint, guest: Guest) -> Text {
   }
 }
 
+fn news() -> Text {
+  if play.newcomer is some(guest) { "{guest.title} has turned up uninvited. " } else { "" }
+}
+
 fn line() -> Text {
   speaker = play.speaker.title()
   guest = play.round.listener() else return "{speaker} returns the message to Lady Drone…"
   if play.has_cough_left and play.hint is some(hint) { return advise(hint, guest) }
   match play.phase {
-    :waiting => "{speaker} is about to whisper to {guest.title}, {pace_words(play.whisper.pace)}."
+    :waiting =>
+      "{news()}{speaker} is about to whisper to {guest.title}, {pace_words(play.whisper.pace)}."
     :whispering => "{speaker} whispers to {guest.title}…"
     :puzzling => "{guest.title} frowns…"
     :decided | :over => verdict(guest)

@@ -4,6 +4,7 @@ import ./phrase
 import ./play
 import ./progress { Stars }
 import ./routes
+import ./uninvited
 
 pub view Outcome() {
   live is_delivered = play.round.is_delivered()
@@ -48,6 +49,16 @@ pub view Outcome() {
       >
         "Try again"
       </button>
+      if @is_delivered and uninvited.has_room(play.party) {
+        <button
+          on.click={
+            play.admit_one_more()
+            controls.refocus()
+          }
+        >
+          "One more guest"
+        </button>
+      }
     </div>
   </div>
 }

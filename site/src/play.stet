@@ -1,6 +1,8 @@
 // The dinner that's being played, and the clock that carries its whisper round the table.
+import random
 import router
 import ./frames
+import ./guests { Guest }
 import ./occasion { Occasion, Query }
 import ./people
 import ./phrase
@@ -10,6 +12,7 @@ import ./progress
 import ./round { Hint, Round }
 import ./sound
 import ./tiles
+import ./uninvited
 
 // Each guest's turn goes through the first four of these, though they only puzzle over a cough.
 pub type Phase = waiting | whispering | puzzling | decided | over
@@ -44,6 +47,9 @@ pub var phase = Phase.waiting
 pub var clock = -breath
 
 pub var hint: Hint? = none
+
+// A guest who has just turned up uninvited. It's news only while the first turn is waiting.
+pub var newcomer: Guest? = none
 
 // Whether the player had seen a hint or the answer by the time that the message last got back.
 pub var was_helped = false
@@ -123,6 +129,16 @@ pub fn attend_again(plan: Plan) {
   attend(:private(laid))
 }
 
+pub fn admit_one_more() {
+  var rng = random.new(Random.bytes(8).load_le64(0))
+  arrival = uninvited.turn_up(@round.dinner, edit rng)
+
+  // Back has to find the dinner just won, and after a reload that's no longer the usual one.
+  if @destination is not :named(_) { router.replace(@occasion.address()) }
+  attend(:private(arrival.laid))
+  @newcomer = arrival.newcomer
+}
+
 fn sign_guest_book() {
   if @occasion is :private(laid) { progress.sit_down_to(laid.plan()) }
 }
@@ -199,6 +215,7 @@ fn begin_turn() {
   @is_let_pass = false
   @start_click = none
   @hint = none
+  @newcomer = none
 }
 
 task send_letters {
