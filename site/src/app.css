@@ -81,4 +81,6 @@ aside :global(h2) { font-size: 1.3rem; letter-spacing: 0 }
   .deck :global(.controls button) { flex: auto; min-height: 2.75rem }
   .deck :global(.main) { width: 100% }
   .deck :global(.outcome) { grid-area: narration / narration / controls; align-content: center; padding: 0.5rem }
+  /* Three buttons have to share one row, since the longest ending leaves no room for a second. */
+  .deck :global(.choices:has(> :nth-child(3)) button) { padding-inline: 0.5rem; font-size: 0.9rem }
 }

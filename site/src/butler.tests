@@ -41,6 +41,13 @@ pub fn cough_over(tab: BrowserTab, letters: Str) {
   tab.press("space")
 }
 
+// Coughs on this beat of the next whisper, with the tempo set to "By hand".
+pub fn cough_on(tab: BrowserTab, beat: Int) {
+  wait_for(tab, "Start the whisper")
+  tab.type("Move the letters", "{beat}")
+  tab.press("space")
+}
+
 // Does what the hints say at each guest's turn, by hand, until the message is back with the host.
 pub fn follow_hints(tab: BrowserTab) {
   tab.type("Tempo", "By hand")

@@ -76,7 +76,8 @@ pub view Narration() {
   live said = line()
 
   // A player's own words can be far longer than the season's, and a phone has little room to spare.
-  live is_wordy = play.occasion is :private(_) and @said.size > 100
+  // The news of a guest has none of them, and fits in the usual type.
+  live is_wordy = play.occasion is :private(_) and @said.size > 100 and play.newcomer is none
 
   <p class="narration" class.wordy={@is_wordy} role="status">{@said}</p>
 }

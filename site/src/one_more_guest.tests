@@ -1,6 +1,6 @@
 // "One more guest" lays the dinner just won again, with a newcomer.
 import test_tabs { BrowserTab, css, open_tab, role }
-import ./butler { cough_over, follow_hints, let_pass, open, wait_for }
+import ./butler { cough_on, cough_over, follow_hints, let_pass, open, wait_for }
 import ./guests { Guest }
 
 with test_tabs
@@ -26,12 +26,6 @@ fn win_and_admit(tab: BrowserTab) -> Text {
   [newcomer] = seated(tab).filter(guest => not before.has(guest)) else panic("not one newcomer")
   expect narration(tab).starts_with("{newcomer} has turned up uninvited. Lady Drone is about to")
   newcomer
-}
-
-fn cough_on(tab: BrowserTab, beat: Int) {
-  wait_for(tab, "Start the whisper")
-  tab.type("Move the letters", "{beat}")
-  tab.press("space")
 }
 
 // The C of "take my coat" leaves on beat 8, and at any pace nothing after it is in the air yet.

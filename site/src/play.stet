@@ -48,8 +48,9 @@ pub var clock = -breath
 
 pub var hint: Hint? = none
 
-// A guest who has just turned up uninvited. It's news only while the first turn is waiting.
-pub var newcomer: Guest? = none
+// A guest who turned up uninvited as this turn began. They're news until its whisper starts.
+var just_arrived: Guest? = none
+pub live newcomer = if @phase == :waiting { @just_arrived } else { none }
 
 // Whether the player had seen a hint or the answer by the time that the message last got back.
 pub var was_helped = false
@@ -136,7 +137,7 @@ pub fn admit_one_more() {
   // Back has to find the dinner just won, and after a reload that's no longer the usual one.
   if @destination is not :named(_) { router.replace(@occasion.address()) }
   attend(:private(arrival.laid))
-  @newcomer = arrival.newcomer
+  @just_arrived = arrival.newcomer
 }
 
 fn sign_guest_book() {
@@ -215,7 +216,7 @@ fn begin_turn() {
   @is_let_pass = false
   @start_click = none
   @hint = none
-  @newcomer = none
+  @just_arrived = none
 }
 
 task send_letters {

@@ -3,6 +3,7 @@ import test_tabs { BoundingBox, BrowserTab, css, open_blank_tab, wait }
 import ./butler { wait_for, wait_for_bubble }
 import ./occasion { Occasion }
 import ./phrase
+import ./private_dinner { Plan, PrivateDinner }
 
 with test_tabs
 
@@ -146,6 +147,70 @@ test "the whole game shows at every tempo, and on a larger phone" {
     expect_no_need_to_scroll(tab, 932, 430)
     tab.tap("Let it pass")
   })
+}
+
+// The verdict and all three buttons are in view, and the table's frame crops none of them.
+fn expect_ending_shows(tab: BrowserTab, width: Int, height: Int) {
+  window = BoundingBox { x: 0.0, y: 0.0, width: F64(width), height: F64(height) }
+  frame = tab.bounding_box(css(".table"))
+  expect tab.bounding_box(css(".app")).y == 0.0 and is_inside(frame, window)
+  boxes = tab.bounding_boxes(css(".target, .stage, .verdict, .choices button"))
+  expect boxes.size == 6 and not tab.overflows_horizontally(css("html"))
+  for i, box in boxes {
+    expect is_inside(box, frame) and not boxes[..i].any(other => other.overlaps(box))
+    expect i == 0 or box.height >= 44.0
+  }
+}
+
+test "the ending's three buttons show, and so does the game once a guest has turned up" {
+  set_time_limit(300s)
+
+  // Dinner 3 has the longest ending, and the widest words take two lines above the picture.
+  widest = Plan.read("wmwmwmwmwmwmwmwmw coat", "brine,furrow", "wmwmwmwmwmwmwmwmw boot")
+  occasion = each(Occasion.in_season(3), :pot_luck(41), :private(PrivateDinner(widest)))
+  tab = open_phone("/{occasion.address()}", 667, 375)
+  tab.type("Tempo", "By hand")
+  for cough in occasion.dinner().solution {
+    if cough is some(beat) { butler.cough_on(tab, beat) } else { butler.let_pass(tab) }
+  }
+
+  // The tally is longest with no help.
+  wait_for(tab, "Delivered!")
+  expect tab.has_text(css(".tally"), "with no help")
+  for (width, height) in [(390, 844), (844, 390), (667, 375)] {
+    tab.resize(width, height)
+    expect_ending_shows(tab, width, height)
+  }
+
+  tab.tap("One more guest")
+  expect tab.has_text(css(".narration:not(.wordy)"), "has turned up uninvited.")
+  for (width, height) in [(844, 390), (667, 375)] {
+    tab.resize(width, height)
+    expect_no_need_to_scroll(tab, width, height)
+  }
+}
+
+test "a phone's keyboard wins dinner 2, lets one more guest in, and starts the whisper" {
+  set_time_limit(120s)
+  (width, height) = each((667, 375), (390, 844))
+  tab = open_phone("/?dinner=2", width, height)
+  for letter in ["c", "d"] {
+    wait_for(tab, "Start the whisper")
+    tab.press("space")
+    butler.wait_for_letters(tab, letter)
+    tab.press("space")
+  }
+
+  wait_for(tab, "Delivered!")
+  for _ in 0..3 { tab.press("tab") }
+  expect tab.is_focused("One more guest")
+  expect_ending_shows(tab, width, height)
+  tab.press("enter")
+  for line in ["has turned up uninvited.", "Lady Drone whispers to"] {
+    expect tab.has_text(css(".narration"), line) and not tab.overflows_horizontally(css("html"))
+    if width > height { expect_no_need_to_scroll(tab, width, height) }
+    tab.press("space")
+  }
 }
 
 test "replaying from the chain, which is below the game, brings the game back" {
