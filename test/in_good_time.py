@@ -1,7 +1,8 @@
 #!/usr/bin/env python3
 """Times the largest private tables on the built page, since a page test's clock isn't real.
 
-The opening, a hint and the menus may each take five seconds, and typing has to stay smooth.
+The opening, a hint, the menus and one more guest may each take five seconds, and typing has to stay
+smooth.
 """
 import functools, http.server, json, os, shutil, subprocess, sys, tempfile, threading
 
@@ -16,6 +17,15 @@ TABLES = [
     ("bat bet big boa hog", "aria,lancet,sterling,roux,atlas,zora", "bar owl buy bee ham"),
     ("bat bat bat bat cat", "sterling,lancet,roux,brine,aria,zora", "bat bat bat bat bat"),
     ("ban ban ban ban bar", "roux,lancet,atlas,sterling,aria,gavel", "ban ban ban ban ban"),
+]
+
+# These have room for one more, and come with a cough or None for each guest that wins. The first is
+# the ticket's case, and the second is the slowest for a newcomer that the search could find.
+TABLES_OF_FIVE = [
+    ("bat bet big boa hog", "aria,lancet,sterling,roux,atlas", "bar bet big boa hog",
+     [2, None, None, None, None]),
+    ("bat bat bat bat fat", "roux,lancet,sterling,aria,zora", "bat bat bat bat bat",
+     [None, None, None, None, 16]),
 ]
 
 HELPERS = """
@@ -44,6 +54,25 @@ for (let size = 1; size <= message.length; size++) {
 }
 const blank_menus = await timed(() => until(are_ready));
 return { opening, hint, menus, blank_menus, stall: stall / 1000 };
+"""
+
+ONE_MORE = """
+await until(() => shows("A Private Dinner"));
+const set = (field, value) => {
+  field.value = value;
+  for (const type of ["input", "change"]) field.dispatchEvent(new Event(type, { bubbles: true }));
+};
+set(document.querySelector(".toolbar select"), "by_hand");
+for (const beat of coughs) {
+  await drawn();
+  await until(() => shows("Start the whisper"));
+  if (beat === null) { press("Let it pass"); continue; }
+  set(document.querySelector("input[type=range]"), beat);
+  document.getElementById("main-button").click();
+}
+await until(() => shows("Delivered!"));
+const are_six = () => document.querySelectorAll(".place-card").length == 6;
+return await timed(async () => { press("One more guest"); await until(are_six); await drawn(); });
 """
 
 
@@ -95,16 +124,25 @@ def main():
     threading.Thread(target=server.serve_forever, daemon=True).start()
     with tempfile.TemporaryDirectory(ignore_cleanup_errors=True) as profile:
         browser = Chromium(program, profile)
-        watchdog = threading.Timer(50, browser.process.terminate)
+        watchdog = threading.Timer(120, browser.process.terminate)
         watchdog.start()
+
+        def visit(say, guests, target):
+            query = f"say={say}&guests={guests}&target={target}".replace(" ", "+")
+            browser.call("Page.navigate", url=f"http://127.0.0.1:{server.server_port}/?{query}")
+
         try:
             for say, guests, target in TABLES:
-                query = f"say={say}&guests={guests}&target={target}".replace(" ", "+")
-                browser.call("Page.navigate", url=f"http://127.0.0.1:{server.server_port}/?{query}")
+                visit(say, guests, target)
                 seconds = browser.run(PLAY)
                 print(say, {step: round(taken, 2) for step, taken in seconds.items()})
                 assert seconds.pop("stall") <= LONGEST_STALL, "typing was held up"
                 assert max(seconds.values()) <= LIMIT, "a step took over five seconds"
+            for say, guests, target, coughs in TABLES_OF_FIVE:
+                visit(say, guests, target)
+                taken = browser.run(f"const coughs = {json.dumps(coughs)};{ONE_MORE}")
+                print(say, {"one_more_guest": round(taken, 2)})
+                assert taken <= LIMIT, "one more guest took over five seconds"
         finally:
             watchdog.cancel()
             browser.process.terminate()
