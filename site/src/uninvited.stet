@@ -4,7 +4,6 @@ import ./dinner { Dinner }
 import ./guests { Guest }
 import ./party { Party }
 import ./private_dinner { PrivateDinner, are_all_different, most_guests }
-import ./rulebook
 
 pub data Arrival { newcomer: Guest, seat: Int, laid: PrivateDinner }
 
@@ -65,12 +64,6 @@ proof fn last_seat_spoils_nothing(won: Dinner, party: Party) {
   claim party.can_deliver([], won.target)
 
   later_guests_change_nothing(won.party, party, won.solution)
-  rulebook.stray_cough_is_wasted(
-    party.guests[last].interests(),
-    party.relayed(won.solution),
-    rulebook.pace_to(party.guests, last),
-    none,
-  )
   prove party.delivers(won.solution + [none], won.target)
 }
 
