@@ -26,6 +26,9 @@ pub view Help(on.close) {
     <p>
       "There's a star for delivering the target, one for doing it in par, which is the fewest coughs that will do, and one for needing no help."
     </p>
+    <p>
+      "Once you've delivered it, “One more guest” lays the same puzzle again with somebody uninvited at the table, until six are seated."
+    </p>
     <p>"If you'd rather think than race, set the tempo to “By hand”."</p>
     <p>
       <b>"To make a puzzle for a friend,"</b>
