@@ -96,6 +96,10 @@ of any size. The proofs are for calls that return.
 - **A private dinner's target can be delivered, and isn't its message.** It has one to six guests,
   with none twice. It's the table that was asked for, and no table that keeps those rules is refused
   once its phrases have been tidied (private_dinner.stet). Tidying them is only tested.
+- **One more guest keeps the message, the target and the guests' order, and adds exactly one who
+  wasn't there.** Whoever comes gets a seat, and the new table can be won (uninvited.stet). That the
+  dinner just won has room, no guest twice and a target that isn't its message is checked at each
+  press.
 - **Sitting down puts a table first in "Your tables",** with the stars that it had, ahead of the
   latest eleven others. A result can only raise that table's own stars (guest_book.stet).
 
@@ -123,9 +127,15 @@ asks a round for a cough (app.stet). These are only tested.
 - That the largest private tables keep within five seconds, and that the search for the menus
   doesn't hold up typing (test/in_good_time.py). On four cores, the slowest that a search could find
   opens in 0.4 seconds, gives a hint in 0.2, and fills its menus in 0.9. No real phone was tried.
+- That one more guest can be anyone, in any seat that has a chain. That's compared with the slow
+  model at three dinners. That the new table has an address that lays it is tried once at every
+  season's dinner with room, and at every pot luck table.
+- When "One more guest" and its news are shown, where Back then leads, and that the new table's
+  stars never go to the season. At the slowest table that a search could find, it opens in 0.2
+  seconds (test/in_good_time.py).
 - That the keys work from every control, and that no window crops the writing in the picture.
 - That a phone on its side shows the whole game, which is measured through each dinner of the season
-  and four private ones.
+  and four private ones. So are the three buttons and the news of a guest, at four dinners.
 - That a double click doesn't cough, and that other presses do.
 - That the dinner stands still behind a dialog.
 - Which dinner an address opens, and that one which leads to none says so. The notice is marked as
@@ -164,6 +174,9 @@ One test plays with the sound on, but none checks how it sounds.
   words only lacks a chain. Names are separated by commas alone, with no spaces.
 - Coming to a private dinner by a reload or by Back counts as sitting down to it. A win at one that
   another tab has pushed off the list doesn't bring it back.
+- "One more guest" first gives the dinner just won its own address, if it was opened as the usual
+  one. Back then finds it even after a reload, and without any notice that it had.
+- Letting a whisper pass, or moving its letters by hand, starts it, and so ends the news of a guest.
 - Until its search is done, a menu offers only its blank and the word that's chosen.
 - "Change this table" and "Copy link" are beside the cards, and under the chain once it's revealed.
 - A phone on its side, from 667 by 375 up, shows the target, the picture, the row of letters, the
@@ -180,7 +193,7 @@ It's all in site/src.
 | What they're proved against | rulebook, with the search's proof in proofs/ |
 | The search | routes, which aim and drift keep short |
 | The puzzles | guests, season, pot_luck and occasion |
-| A player's own | private_dinner, menus, draft and guest_book |
+| A player's own | private_dinner, menus, draft, guest_book and uninvited |
 | The state | play, progress and preferences |
 | What to show | tiles and standings |
 | The picture | scene/ |
