@@ -65,8 +65,10 @@ The last seat never does, so anyone can come.
 
 ## The rules that it keeps
 
-rulebook.stet writes the rules out plainly, and the game's code is proved to follow them at a table
-of any size. The proofs are for calls that return.
+These rules are proved, at a table of any size, against a plain statement of the game in
+rulebook.stet. The proofs cover the code that works out each answer, and say that an answer is right
+whenever one is given. That the page asks at the right moment, and shows or saves the answer, is
+only tested. REVIEWS.md lists the known bugs.
 
 - **A cough blots out the letters that are in flight on its beat, and no others** (hearing.stet).
   The letters leave one a beat, as the phrase is spelled (phrase.stet, rulebook.stet). The list of
@@ -76,9 +78,8 @@ of any size. The proofs are for calls that return.
 - **Each guest picks the highest-ranked word that fits what they heard,** from their own list, on
   what the one before said, at that speaker's pace (party.stet). It depends on nothing else, so it's
   the same every time.
-- **What a guest says is worked out alike everywhere.** The words for their bubble (round.stet,
-  tiles.stet) and those marked as chosen on their card (standings.stet) are the ones that go on
-  round the table.
+- **A guest passes on the words that they're shown to pick,** in their bubble (round.stet,
+  tiles.stet) and on their card (standings.stet).
 - **A second cough at the same guest is refused,** and a first one is accepted. Coughing, passing
   the message on and going back never change the dinner (round.stet).
 - **Every target comes from a chain of coughs that works at that table.** A dinner has the party and
@@ -86,33 +87,36 @@ of any size. The proofs are for calls that return.
 - **A round is won just when the target gets back to the host.** That earns a star, with one more
   for par and one for having had no help (round.stet).
 - **Par is the fewest coughs that will do** (dinner.stet, routes.stet).
-- **A hint gives the next move of a shortest way to the target** from the turns that are done. If
-  there's none, it names the latest turn from which there is one (round.stet).
+- **A hint gives the next move that wins with the fewest coughs from here.** If the target is out of
+  reach, it names the latest turn to go back to (round.stet).
 - **A place card is enough to tell what its guest will say,** however the player coughs. It has only
   their words, in their order, with every one that could fit a hole at that table (dinner.stet).
 - **A menu offers a word exactly when some chain delivers it along with the other words chosen,**
   in alphabetical order. So once the last menu is filled, the target can be won. A word has a menu
   just when some chain can change it (menus.stet).
 - **A private dinner's target can be delivered, and isn't its message.** It has one to six guests,
-  with none twice. It's the table that was asked for, and no table that keeps those rules is refused
-  once its phrases have been tidied (private_dinner.stet). Tidying them is only tested.
+  with none twice. It's the table that was asked for, and any table that keeps those rules is
+  accepted if its phrases are (private_dinner.stet). Tidying a phrase, its limit of 22 letters and
+  spaces, and reading a table from a link are only tested.
 - **One more guest keeps the message, the target and the guests' order, and adds exactly one who
-  wasn't there.** Whoever comes gets a seat, and the new table can be won (uninvited.stet). That the
-  dinner just won has room, no guest twice and a target that isn't its message is checked at each
-  press.
-- **Sitting down puts a table first in "Your tables",** with the stars that it had, ahead of the
-  latest eleven others. A result can only raise that table's own stars (guest_book.stet).
+  wasn't there.** Whoever comes gets a seat, and the new table can be won (uninvited.stet). The
+  proof takes the dinner just won to have a free seat, no guest twice, and a target that isn't its
+  message. That's checked at each press.
+- **Sitting down puts a table first in "Your tables",** ahead of the latest eleven others. It keeps
+  its stars if it was still on the list. A result can only raise that table's own stars
+  (guest_book.stet). What counts as sitting down, and as the same table, is only tested. Coming Back
+  from another page should count, and at present doesn't (REVIEWS.md).
 
-The proofs stop where the page's vars and views begin. The compiler checks that only `play.cough`
-asks a round for a cough (app.stet). These are only tested.
+The compiler also checks that every cough on the page goes through `play.cough` (app.stet).
 
-- That the page gives those rules the right values, and draws their answers. The tests press on
-  every beat of a message at each pace, and see that the letters drawn in the air are the ones
-  blotted. They also compare the bubble, the cards and the chain with a slow model, at a table of
-  six.
+These are only tested.
+
+- That the page plays by those rules. The tests press on every beat of a message at each pace, and
+  see that the letters drawn in the air are the ones blotted. At a table of six, they also compare
+  the bubble, the cards and the chain with a slow model, a second and simpler copy of the game.
 - The `tested claim`s in play.stet, such as that the chain isn't revealed early. They're checked
   after each event of each page test, and not in a release.
-- That the rulebook means what the brief does. The slow model (model.tests) shares only the guests
+- That the rulebook means what SPEC.md does. The slow model (model.tests) shares only the guests
   with it, and agrees with the game on generated chains, and on par at each of the season's dinners
   and 27 pot luck tables.
 - Reading the guests' words and the season's phrases from their text, and keeping the cards short.
@@ -128,14 +132,15 @@ asks a round for a cough (app.stet). These are only tested.
   doesn't hold up typing (test/in_good_time.py). On four cores, the slowest that a search could find
   opens in 0.4 seconds, gives a hint in 0.2, and fills its menus in 0.9. No real phone was tried.
 - That one more guest can be anyone, in any seat that has a chain. That's compared with the slow
-  model at three dinners. That the new table has an address that lays it is tried once at every
-  season's dinner with room, and at every pot luck table.
+  model at three dinners. The new table is also laid again from its message, guests and target, once
+  for each of the season's dinners with room, and for each pot luck table.
 - When "One more guest" and its news are shown, where Back then leads, and that the new table's
   stars never go to the season. At the slowest table that a search could find, it opens in 0.2
   seconds (test/in_good_time.py).
 - That the keys work from every control, and that no window crops the writing in the picture.
 - That a phone on its side shows the whole game, which is measured through each dinner of the season
-  and four private ones. So are the three buttons and the news of a guest, at four dinners.
+  and four private ones. So are the three buttons and the news of a guest, at four dinners. It
+  isn't measured under a notice, which hides the row of letters (REVIEWS.md).
 - That a double click doesn't cough, and that other presses do.
 - That the dinner stands still behind a dialog.
 - Which dinner an address opens, and that one which leads to none says so. The notice is marked as
