@@ -1,5 +1,8 @@
 """Serves the built page to a real Chromium, for what a page test can't show."""
-import contextlib, functools, http.server, json, os, shutil, subprocess, sys, tempfile, threading
+import contextlib, functools, http.server, json, os, shutil, subprocess, sys, tempfile, threading, time
+
+BOAT = "say=take+my+coat&guests=brine&target=take+my+boat"
+GOAT = "say=take+my+coat&guests=furrow&target=take+my+goat"
 
 HELPERS = """
 const press = name => [...document.querySelectorAll("button")].find(b => b.textContent == name).click();
@@ -23,6 +26,17 @@ const deliver = async coughs => {
     document.getElementById("main-button").click();
   }
   await until(() => shows("Delivered!"));
+};
+
+// Each of "Your tables", as its target and its stars.
+const listed = async () => {
+  await until(() => shows("Dinners"));
+  press("Dinners");
+  await until(() => shows("Your tables"));
+  const tables = [...document.querySelectorAll(".own-table")].map(
+    table => [table.querySelector("q").textContent, table.querySelectorAll(".earned").length]);
+  press("Close");
+  return tables;
 };
 """
 
@@ -69,6 +83,15 @@ class Tab:
 
     def visit(self, query):
         self.call("Page.navigate", url=f"{self.browser.site}/?{query}")
+
+    def arrive(self, move):
+        """Runs a script that leads to another page, and waits until that shows a dinner."""
+        self.run(f"window.is_left = true; onpageshow = () => window.is_left = false; {move}")
+        while True:
+            with contextlib.suppress(KeyError):  # The old page may go while it's being asked.
+                if self.run('return !window.is_left && shows("Dinners")'):
+                    return
+            time.sleep(0.02)
 
     def run(self, script):
         done = self.call("Runtime.evaluate", expression=f"(async () => {{{HELPERS}{script}}})()",

@@ -1,6 +1,8 @@
 // Steps for page tests, which play by watching the page as a person would.
 import test_tabs { BrowserTab, css, open_tab, wait }
 
+pub const boat_table = "/?say=take+my+coat&guests=brine&target=take+my+boat"
+pub const goat_table = "/?say=take+my+coat&guests=furrow&target=take+my+goat"
 pub const boot_table = "/?say=take+my+coat&guests=brine,furrow&target=take+my+boot"
 pub const pea_table = "/?say=hot+tea&guests=aria,furrow&target=hog+pea"
 
@@ -73,6 +75,12 @@ pub fn follow_hints(tab: BrowserTab) {
   }
 
   wait_for(tab, "Try again")
+}
+
+// Wins the boat table, the goat table or dinner 1.
+pub fn deliver_by_c(tab: BrowserTab) {
+  cough_over(tab, "c")
+  wait_for(tab, "Delivered!")
 }
 
 // Wins the table at `boot_table`, with no help.

@@ -1,10 +1,13 @@
 import test_tabs { BrowserTab, css, open_tab, role }
-import ./butler { boot_table, deliver_boot, follow_hints, let_pass, open, pea_table, wait_for }
+import ./butler {
+  boat_table, boot_table, deliver_by_c, goat_table, deliver_boot, follow_hints, let_pass, open,
+  pea_table, wait_for,
+}
 
 with test_tabs
 
 // Each of "Your tables", as its target and its stars.
-fn listed(tab: BrowserTab) -> List<Text> {
+pub fn listed(tab: BrowserTab) -> List<Text> {
   tab.click("Dinners")
   targets = tab.texts(css(".own-table q"))
   lines = List.filled_by(targets.size, i => {
@@ -87,6 +90,44 @@ test "two tabs that play at once keep each other's tables and stars" {
   for each_tab in [tab, other] {
     expect listed(each_tab) == ["hog pea: 2 of 3 stars", "take my boot: 3 of 3 stars"]
   }
+}
+
+test "two tabs that open at the same moment both keep their tables, and the stars won there" {
+  boat = open(boat_table)
+
+  // The second tab saves before it has seen what the first did.
+  boat.store(:local, "own-tables", none, is_heard: false)
+  goat = open(goat_table)
+  for tab in [boat, goat] {
+    expect listed(tab).sorted() == ["take my boat: 0 of 3 stars", "take my goat: 0 of 3 stars"]
+  }
+
+  for tab in [boat, goat] { deliver_by_c(tab) }
+  for tab in [boat, goat] {
+    tab.reload()
+    expect listed(tab).sorted() == ["take my boat: 3 of 3 stars", "take my goat: 3 of 3 stars"]
+  }
+}
+
+test "a win puts a table first if another tab has pushed it off, and a miss doesn't" {
+  set_time_limit(120s)
+  tab = open(boat_table)
+  other = open("/")
+  for letter in "abcdefghijkl".chars {
+    other.visit("/?say={letter}+coat&guests=brine&target={letter}+boat")
+  }
+
+  others = "lkjihgfedcba".bytes.map(letter => "{Char(letter)} boat: 0 of 3 stars")
+  let_pass(tab)
+  wait_for(tab, "Not quite")
+  expect listed(tab) == others
+  tab.click("Try again")
+  deliver_by_c(tab)
+  expect listed(other) == ["take my boat: 3 of 3 stars"] + others[..11]
+  tab.reload()
+  expect listed(tab) == ["take my boat: 3 of 3 stars"] + others[..11]
+  tab.click("Dinners")
+  expect tab.is_visible("0 of 36 stars")
 }
 
 test "a saved table that can't be delivered doesn't open" {
