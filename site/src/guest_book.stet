@@ -23,6 +23,9 @@ pub fn after_sitting(entries: [Entry], plan: Plan) -> List<Entry> {
 }
 
 pub fn after_result(entries: [Entry], plan: Plan, stars: StarCount) -> List<Entry> {
+  // No win goes unrecorded, whatever was in the book.
+  claim if stars > 0 { result.any(entry => entry.plan == plan and entry.stars >= stars) }
+
   // No table moves or loses a star, and only this one gains any.
   claim result.size == entries.size
   claim every i, entry in entries {
