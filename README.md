@@ -50,7 +50,8 @@ table, the usual dinner opens, with a notice that says why.
 
 "Your tables", under "Dinners", keeps the last twelve private dinners that were sat down to, latest
 first, with their best stars. The same message, seating and target make one entry. A thirteenth
-drops the oldest, with its stars. They never count toward the season's 36.
+drops the oldest, with its stars. Winning a table that's missing from the list, for whatever reason,
+puts it first with the stars just won. They never count toward the season's 36.
 
 ## One more guest
 
@@ -103,9 +104,15 @@ only tested. REVIEWS.md lists the known bugs.
   proof takes the dinner just won to have a free seat, no guest twice, and a target that isn't its
   message. That's checked at each press.
 - **Sitting down puts a table first in "Your tables",** ahead of the latest eleven others. It keeps
-  its stars if it was still on the list. A result can only raise that table's own stars
-  (guest_book.stet). What counts as sitting down, and as the same table, is only tested. Coming Back
-  from another page should count, and at present doesn't (REVIEWS.md).
+  its stars if it was still on the list (guest_book.stet). What counts as sitting down, and as the
+  same table, is only tested. Coming Back from another page should count, and at present doesn't
+  (REVIEWS.md).
+- **After a win, the list has that table with at least those stars.** If it was missing, it goes
+  first, ahead of the latest eleven others. Otherwise a result moves nothing, and can only raise that
+  table's own stars (guest_book.stet).
+- **Merging two tabs' lists loses no table and no star,** unless twelve that are at least as recent
+  push it off. It lists none twice, and makes up no table or star (guest_book.stet). That a tab
+  merges when its save has been overwritten is only tested.
 
 The compiler also checks that every cough on the page goes through `play.cough` (app.stet).
 
@@ -137,6 +144,8 @@ These are only tested.
 - When "One more guest" and its news are shown, where Back then leads, and that the new table's
   stars never go to the season. At the slowest table that a search could find, it opens in 0.2
   seconds (test/in_good_time.py).
+- That when two tabs save at the same moment, both keep their tables and stars, the season's too.
+  collisions.tests tries each kind of pair, and test/two_tabs.py races two real tabs.
 - That the keys work from every control, and that no window crops the writing in the picture.
 - That a phone on its side shows the whole game, which is measured through each dinner of the season
   and four private ones. So are the three buttons and the news of a guest, at four dinners. It
@@ -177,8 +186,10 @@ One test plays with the sound on, but none checks how it sounds.
 - A private table's address is refused for the first fault that's found: in the guests' names, the
   message, the seating, the target, and then the chain. A target of another length or number of
   words only lacks a chain. Names are separated by commas alone, with no spaces.
-- Coming to a private dinner by a reload or by Back counts as sitting down to it. A win at one that
-  another tab has pushed off the list doesn't bring it back.
+- Coming to a private dinner by a reload or by Back counts as sitting down to it.
+- If two tabs save at the same moment, the browser keeps one save, and the other tab then puts its
+  own back. Those tables may be listed in either order. A tab that's closed in that very moment
+  can't do so. Clearing the site's data isn't undone by a tab that's open.
 - "One more guest" first gives the dinner just won its own address, if it was opened as the usual
   one. Back then finds it even after a reload, and without any notice that it had.
 - Letting a whisper pass, or moving its letters by hand, starts it, and so ends the news of a guest.

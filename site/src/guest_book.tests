@@ -130,6 +130,39 @@ test "a win puts a table first if another tab has pushed it off, and a miss does
   expect tab.is_visible("0 of 36 stars")
 }
 
+test "an open tab doesn't bring back what the player has cleared, until they win again" {
+  set_time_limit(120s)
+  tab = open("/?dinner=1")
+  deliver_by_c(tab)
+  tab.click("Next dinner")
+  boat = open(boat_table)
+  deliver_by_c(boat)
+  for key in ["own-tables", "best-results"] { tab.store(:local, key, none) }
+  goat = open(goat_table)
+  expect listed(goat) == ["take my goat: 0 of 3 stars"]
+  boat.click("Try again")
+  follow_hints(boat)
+  expect listed(goat) == ["take my boat: 2 of 3 stars", "take my goat: 0 of 3 stars"]
+  tab.click("Dinners")
+  expect tab.is_visible("0 of 36 stars")
+}
+
+type Small = Int where 0 <= it < 16
+
+fn book_of(rows: [(Small, StarCount, Small)]) -> List<Entry> {
+  rows.map(((name, stars, sitting)) => {
+    Entry { plan: Plan { message: "{name}", guests: [], target: "" }, stars, sitting }
+  })
+}
+
+test "tabs stop saving once their books are merged" (
+  theirs: List<(Small, StarCount, Small)>,
+  ours: List<(Small, StarCount, Small)>,
+) {
+  book = merged(book_of(theirs), book_of(ours))
+  expect merged(book, book_of(ours)) == book and merged(book, book_of(theirs)) == book
+}
+
 test "a saved table that can't be delivered doesn't open" {
   tab = open("/?dinner=2")
   plan = `{"message": "take my coat", "guests": ["farmer", "sailor"], "target": "take my boot"}`
