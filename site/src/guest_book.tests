@@ -147,6 +147,26 @@ test "an open tab doesn't bring back what the player has cleared, until they win
   expect tab.is_visible("0 of 36 stars")
 }
 
+test "each win that can't be saved brings a warning, and the next one that can is saved" {
+  set_time_limit(120s)
+  warning = "Your changes couldn't be saved on this device."
+  tab = open("/")
+  tab.set_storage_full(true)
+  tab.visit(boat_table)
+  for _ in 0..2 {
+    tab.click("Dismiss")
+    expect not tab.is_visible(warning)
+    deliver_by_c(tab)
+    expect tab.is_visible(warning)
+    tab.click("Try again")
+  }
+
+  tab.set_storage_full(false)
+  deliver_by_c(tab)
+  tab.reload()
+  expect listed(tab) == ["take my boat: 3 of 3 stars"]
+}
+
 type Small = Int where 0 <= it < 16
 
 fn book_of(rows: [(Small, StarCount, Small)]) -> List<Entry> {
