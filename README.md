@@ -187,6 +187,7 @@ One test plays with the sound on, but none checks how it sounds.
   message, the seating, the target, and then the chain. A target of another length or number of
   words only lacks a chain. Names are separated by commas alone, with no spaces.
 - Coming to a private dinner by a reload or by Back counts as sitting down to it.
+- A win at a private dinner that can't be saved brings a warning, even if one has been dismissed.
 - If two tabs save at the same moment, the browser keeps one save, and the other tab then puts its
   own back. Those tables may be listed in either order. A tab that's closed in that very moment
   can't do so. Clearing the site's data isn't undone by a tab that's open.

@@ -76,6 +76,19 @@ fn mend_tables() {
   @known_tables = @own_tables
 }
 
+// This draws nothing. A slot only warns of the first save that fails, and that warning may have
+// been dismissed. So an unsaved win is tried again in a new slot, which either saves it or warns
+// again.
+pub view SecondTry(plan: Plan, stars: StarCount) {
+  live slot = storage.slot("own-tables", List<Entry>())
+
+  task save {
+    if not @saved_tables.has_failed { return }
+    won = Entry { plan, stars }
+    @slot.change(entries => entries = guest_book.after_result(entries, won.plan, won.stars))
+  }
+}
+
 pub view Stars(count: Int) {
   <span class="stars" role="img" aria-label="{count} of 3 stars">
     for star in 0..3 {
