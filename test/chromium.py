@@ -85,8 +85,8 @@ class Tab:
         self.call("Page.navigate", url=f"{self.browser.site}/?{query}")
 
     def arrive(self, move):
-        """Runs a script that leads to another page, and waits until that shows a dinner."""
-        self.run(f"window.is_left = true; onpageshow = () => window.is_left = false; {move}")
+        """Runs a script that leads to another address, and waits until that shows a dinner."""
+        self.run(f"window.is_left = true; onpageshow = onpopstate = () => window.is_left = false; {move}")
         while True:
             with contextlib.suppress(KeyError):  # The old page may go while it's being asked.
                 if self.run('return !window.is_left && shows("Dinners")'):
