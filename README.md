@@ -105,8 +105,7 @@ only tested. REVIEWS.md lists the known bugs.
   message. That's checked at each press.
 - **Sitting down puts a table first in "Your tables",** ahead of the latest eleven others. It keeps
   its stars if it was still on the list (guest_book.stet). What counts as sitting down, and as the
-  same table, is only tested. Coming Back from another page should count, and at present doesn't
-  (REVIEWS.md).
+  same table, is only tested.
 - **After a win, the list has that table with at least those stars.** If it was missing, it goes
   first, ahead of the latest eleven others. Otherwise a result moves nothing, and can only raise that
   table's own stars (guest_book.stet).
@@ -146,6 +145,8 @@ These are only tested.
   seconds (test/in_good_time.py).
 - That when two tabs save at the same moment, both keep their tables and stars, the season's too.
   collisions.tests tries each kind of pair, and test/two_tabs.py races two real tabs.
+- That Back and Forward put a table first when the browser restores its page
+  (test/back_and_forward.py).
 - That the keys work from every control, and that no window crops the writing in the picture.
 - That a phone on its side shows the whole game, which is measured through each dinner of the season
   and four private ones. So are the three buttons and the news of a guest, at four dinners. It
@@ -186,7 +187,9 @@ One test plays with the sound on, but none checks how it sounds.
 - A private table's address is refused for the first fault that's found: in the guests' names, the
   message, the seating, the target, and then the chain. A target of another length or number of
   words only lacks a chain. Names are separated by commas alone, with no spaces.
-- Coming to a private dinner by a reload or by Back counts as sitting down to it.
+- Coming to a private dinner by a reload, Back or Forward counts as sitting down to it, even from
+  another page. A game that the browser restores carries on where it was, with its help counted, but
+  without the news of a guest.
 - A win at a private dinner that can't be saved brings a warning, even if one has been dismissed.
 - If two tabs save at the same moment, the browser keeps one save, and the other tab then puts its
   own back. Those tables may be listed in either order. A tab that's closed in that very moment

@@ -113,6 +113,16 @@ tested claim if @phase == :decided { @retold == @party.relay(@round.done + [@rou
 // The dinner that the page opens with doesn't go through `lay_table`.
 task arrive { sign_guest_book() }
 
+// Nor does one that Back or Forward wakes, as it was left, after a visit to another page.
+task come_back {
+  loop {
+    await Window.wait_for(["pagehide"])
+    @just_arrived = none
+    await Window.wait_for(["pageshow"])
+    sign_guest_book()
+  }
+}
+
 task follow_address {
   restart on @asked_for
 
