@@ -33,7 +33,7 @@ const picture = """
   .diner[transform^='translate(202'] .head, .diner[transform^='translate(-202'] .head
   """
 
-fn expect_game_shows(tab: BrowserTab, width: Int, height: Int) {
+pub fn expect_game_is_legible(tab: BrowserTab, width: Int, height: Int) {
   window = BoundingBox { x: 0.0, y: 0.0, width: F64(width), height: F64(height) }
   boxes = tab.bounding_boxes(css(parts))
   expect boxes.size == if tab.value("Tempo") == "by_hand" { 9 } else { 8 }
@@ -41,10 +41,18 @@ fn expect_game_shows(tab: BrowserTab, width: Int, height: Int) {
     expect is_inside(box, window) and not boxes[..i].any(other => other.overlaps(box))
   }
 
-  // It can all be read, and a finger can hit each control.
+  expect_picture_is_legible(tab)
+  expect tab.bounding_boxes(css(".slot")).all(box => is_inside(box, window) and box.width >= 20.0)
+}
+
+pub fn expect_picture_is_legible(tab: BrowserTab) {
   frame = tab.bounding_box(css(".stage"))
   expect tab.bounding_boxes(css(picture)).all(box => is_inside(box, frame) and box.height >= 9.0)
-  expect tab.bounding_boxes(css(".slot")).all(box => is_inside(box, window) and box.width >= 20.0)
+}
+
+// It can all be read, and a finger can hit each control.
+fn expect_game_shows(tab: BrowserTab, width: Int, height: Int) {
+  expect_game_is_legible(tab, width, height)
   for box in tab.bounding_boxes(css(".deck button, .deck input")) {
     expect box.width >= 44.0 and box.height >= 44.0
   }
@@ -80,25 +88,28 @@ test "the cow gets into the lake with no scrolling" {
   expect tab.texts(css(".bubble")) == ["the cow is in the lake!"]
 }
 
-// Looks at the page in each window whenever the narration changes, until the message is back with
-// the host. It calls `take_turn` for each guest.
-fn watch_dinner(tab: BrowserTab, windows: [(Int, Int)], take_turn: fn()) {
+// Calls `look` whenever the narration changes, and `take_turn` for each guest, until the message is
+// back with the host.
+pub fn follow_dinner(tab: BrowserTab, look: fn(), take_turn: fn()) {
   var seen = List<Text>()
   for _ in 0..200 {
     line = tab.texts(css(".narration"))
     if line.is_empty() { break }
-    if line != seen {
-      for (width, height) in windows {
-        tab.resize(width, height)
-        expect_no_need_to_scroll(tab, width, height)
-      }
-    }
-
+    if line != seen { look() }
     seen = line
     if tab.is_visible("Start the whisper") { take_turn() } else { wait(600ms) }
   }
 
   expect tab.is_visible("Try again")
+}
+
+fn watch_dinner(tab: BrowserTab, windows: [(Int, Int)], take_turn: fn()) {
+  follow_dinner(tab, () => {
+    for (width, height) in windows {
+      tab.resize(width, height)
+      expect_no_need_to_scroll(tab, width, height)
+    }
+  }, take_turn)
 }
 
 test "the whole game shows at every dinner, from the first whisper to the last" {
