@@ -1,8 +1,10 @@
 // Every window from 667 by 375 up shows the whole game, with no scrolling.
-import test_tabs { BoundingBox, BrowserTab, css }
+import test_tabs { BoundingBox, BrowserTab, becomes_true, css }
 import ./butler { open }
 import ./occasion { Occasion }
-import ./sideways { expect_game_is_legible, expect_picture_is_legible, follow_dinner, is_inside }
+import ./sideways {
+  expect_game_is_legible, expect_picture_is_legible, follow_dinner, is_inside, open_phone,
+}
 
 with test_tabs
 
@@ -54,4 +56,33 @@ test "a low window shows the whole of a long dinner, and its ending" {
 
   expect tab.is_visible(if tempo == "By hand" { "Delivered!" } else { "Not quite" })
   expect_all_shows_in(tab, windows)
+}
+
+// The layout changes with the window's size, so these fall on both sides of each change.
+fn expect_all_shows_everywhere(tab: BrowserTab) {
+  for width in [667, 895, 896, 991, 992, 1280, 1920] {
+    expect_all_shows_in(tab, [375, 479, 480, 560, 639, 640, 800].map(height => (width, height)))
+  }
+}
+
+test "a window of any shape has room for the longest narration and the longest endings" {
+  set_time_limit(300s)
+  (address, coughs): (Text, List<Int?>) = each(
+    ("/?dinner=3", [6, none, 12]),
+    ("/?say=wmwmwmwmw+mwmwmwmw+bow&guests=aria,furrow&target=wmwmwmwmw+mwmwmwmw+cow", [none, 10]),
+  )
+
+  // A touch screen has larger controls, and a mouse has the word "space" on the big button.
+  tab = if each(false, true) { open_phone(address, 667, 375) } else { open(address) }
+  tab.set_reduced_motion(true)
+  tab.type("Tempo", "By hand")
+  expect_all_shows_everywhere(tab)
+  for cough in coughs {
+    if cough is some(beat) { butler.cough_on(tab, beat) } else { butler.let_pass(tab) }
+  }
+
+  expect becomes_true(30s, () => tab.has_text(css(".narration"), "“"))
+  expect_all_shows_everywhere(tab)
+  butler.wait_for(tab, "Try again")
+  expect_all_shows_everywhere(tab)
 }
