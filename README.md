@@ -151,6 +151,9 @@ These are only tested.
 - That a phone on its side shows the whole game, which is measured through each dinner of the season
   and four private ones. So are the three buttons and the news of a guest, at four dinners. It
   isn't measured under a notice, which hides the row of letters (REVIEWS.md).
+- That other windows show the whole game and its ending. Six low ones are measured through two long
+  dinners, and 49 of all shapes at the longest narration and endings (windows.tests). Only one set of
+  fonts was tried.
 - That a double click doesn't cough, and that other presses do.
 - That the dinner stands still behind a dialog.
 - Which dinner an address opens, and that one which leads to none says so. The notice is marked as
@@ -199,9 +202,10 @@ One test plays with the sound on, but none checks how it sounds.
 - Letting a whisper pass, or moving its letters by hand, starts it, and so ends the news of a guest.
 - Until its search is done, a menu offers only its blank and the word that's chosen.
 - "Change this table" and "Copy link" are beside the cards, and under the chain once it's revealed.
-- A phone on its side, from 667 by 375 up, shows the target, the picture, the row of letters, the
-  narration, the buttons and the slider together, with no scrolling. The place cards are below them.
-  That layout is for windows under 480 pixels high, and from 544 to 991 wide.
+- Every window from 667 by 375 up shows the target, the picture, the row of letters, the narration,
+  the buttons and the slider together, with no scrolling, and so it does the ending. Under 640 pixels
+  high they're set closer, and under 480 the buttons are beside the picture. The place cards are
+  beside the game from 896 pixels wide, or from 992 if it's under 480 high, and otherwise below it.
 
 ## The code
 

@@ -51,13 +51,33 @@ aside :global(h2) { font-size: 1.3rem; letter-spacing: 0 }
   .deck { padding: 0.7rem 0.5rem }
 }
 
-/* On a phone on its side, the game fills the first screen, with the buttons beside the picture and
-   the cards below. cards.css and cards.stet have this query too. */
-@media (34rem <= width < 62rem) and (height < 30rem) {
+/* In a low window, the game fills the first screen under the toolbar. */
+@media (width >= 34rem) and (height < 30rem), (width >= 41rem) and (height < 40rem) {
   .app { gap: 0.25rem; height: auto; min-height: 0; max-height: none; padding: 0.25rem 0.5rem }
   h1 { font-size: 1.3rem }
-  main { grid-template: none / minmax(0, 1fr) }
+  .table { min-height: calc(100svh - 3.5rem) }
+  .goal { gap: 0 1rem; padding: 0.2rem 0.5rem; font-size: 0.85rem; line-height: 1.3 }
+  .scene { height: auto; contain: size }
+}
 
+/* Cards that are beside it take their height from it, and scroll by themselves. */
+@media (width >= 62rem) and (height < 30rem), (width >= 56rem) and (30rem <= height < 40rem) {
+  aside { contain: size }
+}
+
+/* The picture gets what height is left, so the rest is set closer. */
+@media (width >= 41rem) and (30rem <= height < 40rem) {
+  .goal { font-size: 0.9rem }
+  .scene :global(.you) { font-size: 28px }
+  .deck { gap: 0.15rem; min-height: 0; padding: 0.55rem 0.5rem 0.4rem }
+  .deck :global(.ribbon) { --tile: min(6svh, 96cqw / var(--places)) }
+  .deck :global(.narration) { font-size: 1rem; line-height: 1.15 }
+  .deck :global(.wordy) { font-size: 0.9rem }
+  .deck :global(.main) { height: 2.75rem }
+}
+
+/* In the lowest windows, the buttons are beside the picture. */
+@media (width >= 34rem) and (height < 30rem) {
   .table {
     container-type: inline-size;
     grid-template:
@@ -66,12 +86,10 @@ aside :global(h2) { font-size: 1.3rem; letter-spacing: 0 }
       "scene slider" auto
       "scene controls" auto
       "ribbon ribbon" auto / minmax(0, 1fr) minmax(0, 1fr);
-    /* This leaves room for the toolbar. A picture that was any taller would lose its sides. */
-    min-height: min(100svh - 3.5rem, 48vw);
   }
 
-  .goal { grid-area: goal; gap: 0 1rem; padding: 0.2rem 0.5rem; font-size: 0.85rem; line-height: 1.3 }
-  .scene { grid-area: scene; height: auto; contain: size }
+  .goal { grid-area: goal }
+  .scene { grid-area: scene }
   .deck { display: contents }
   .deck :global(.ribbon) { --tile: min(1.75rem, 96cqw / var(--places)); grid-area: ribbon; padding-block: 0.55rem 0.2rem }
   .deck :global(.narration) { grid-area: narration; padding-inline: 0.5rem; font-size: 0.9rem; line-height: 1.2 }
@@ -83,4 +101,17 @@ aside :global(h2) { font-size: 1.3rem; letter-spacing: 0 }
   .deck :global(.outcome) { grid-area: narration / narration / controls; align-content: center; padding: 0.5rem }
   /* Three buttons have to share one row, since the longest ending leaves no room for a second. */
   .deck :global(.choices:has(> :nth-child(3)) button) { padding-inline: 0.5rem; font-size: 0.9rem }
+}
+
+/* On a phone on its side, the cards are below. cards.css and cards.stet have this query too. */
+@media (34rem <= width < 62rem) and (height < 30rem) {
+  main { grid-template: none / minmax(0, 1fr) }
+  /* A picture that was any taller would lose its sides. */
+  .table { min-height: min(100svh - 3.5rem, 48vw) }
+}
+
+@media (width >= 62rem) and (height < 30rem) {
+  /* So would this one, but the cards beside it need the whole height. */
+  .scene { align-self: center; height: min(100%, 45cqw) }
+  .deck :global(.wordy) { font-size: clamp(0.75rem, 1.2vw, 0.9rem) }
 }

@@ -46,7 +46,9 @@ pub fn cough_over(tab: BrowserTab, letters: Str) {
 // Coughs on this beat of the next whisper, with the tempo set to "By hand".
 pub fn cough_on(tab: BrowserTab, beat: Int) {
   wait_for(tab, "Start the whisper")
-  tab.type("Move the letters", "{beat}")
+
+  // The slider is already at 0, so only a later beat starts the whisper by moving it.
+  if beat == 0 { tab.press("space") } else { tab.type("Move the letters", "{beat}") }
   tab.press("space")
 }
 
