@@ -33,3 +33,36 @@ test "sitting down to a changed table brings the game back from the end of the c
   tab.press("space")
   expect tab.is_visible("Cough!")
 }
+
+// Every button that opens a dinner, and the one that has to be pressed before it.
+table Way        | before: Str?        | button: Str {
+  next_dinner    | none                | "Next dinner"
+  one_more_guest | none                | "One more guest"
+  invitation     | "Dinners"           | ".invitation:nth-child(4)"
+  pot_luck       | "Dinners"           | ".pot-luck button"
+  own_table      | "Dinners"           | ".own-table"
+  sit_down       | "Change this table" | ".laying footer button"
+}
+
+test "whichever button opens a dinner, it's in sight, even on a phone that has to scroll to it" {
+  set_time_limit(120s)
+  way = each(Way.all)
+  (width, height) = each((667, 375), (390, 844), (320, 568))
+  tab = open_phone(boot_table, width, height)
+  tab.type("Tempo", "By hand")
+  if way.before is none {
+    for beat in [8, 10] { butler.cough_on(tab, beat) }
+    butler.wait_for(tab, "Delivered!")
+  }
+
+  // The keyboard can press a button that has been scrolled away.
+  tab.focus(way.before else way.button)
+  scroll_to_the_end(tab)
+  tab.press("enter")
+  if way.before is not none {
+    wait(200ms)
+    tab.tap(css(way.button))
+  }
+
+  expect_game_in_sight(tab, width, height)
+}
