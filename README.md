@@ -154,6 +154,7 @@ These are only tested.
 - That other windows show the whole game and its ending. Six low ones are measured through two long
   dinners, and 49 of all shapes at the longest narration and endings (windows.tests). Only one set of
   fonts was tried.
+- That each button which opens a dinner brings the game into sight, on three phones.
 - That a double click doesn't cough, and that other presses do.
 - That the dinner stands still behind a dialog.
 - Which dinner an address opens, and that one which leads to none says so. The notice is marked as
@@ -201,6 +202,8 @@ One test plays with the sound on, but none checks how it sounds.
   one. Back then finds it even after a reload, and without any notice that it had.
 - Letting a whisper pass, or moving its letters by hand, starts it, and so ends the news of a guest.
 - Until its search is done, a menu offers only its blank and the word that's chosen.
+- Whichever button opens a dinner, the page goes back to its top, or on the smallest phones to
+  the game.
 - "Change this table" and "Copy link" are beside the cards, and under the chain once it's revealed.
 - Every window from 667 by 375 up shows the target, the picture, the row of letters, the narration,
   the buttons and the slider together, with no scrolling, and so it does the ending. Under 640 pixels

@@ -46,7 +46,7 @@ view Page() {
       <Toolbar/>
     </header>
     <main>
-      <section class="table">
+      <section id="game" class="table">
         <Goal/>
         <div class="scene"><Stage/></div>
         <div class="deck">

@@ -61,6 +61,9 @@ pub var is_paused = false
 var has_had_help = false
 var is_let_pass = false
 
+// A button has opened a dinner. It can't scroll to that itself, since it may be gone by then.
+var should_show_game = false
+
 // The time stamp of the click or tap that started this whisper, until the player moves its letters.
 var start_click: F64? = none
 
@@ -132,6 +135,19 @@ task follow_address {
 pub fn attend(chosen: Occasion) {
   router.push(chosen.address())
   lay_table(chosen)
+  @should_show_game = true
+}
+
+task show_game {
+  run while @should_show_game
+
+  // A dialog that's closing puts the page back where it was scrolled to, so this waits for that.
+  await next_draw()
+  Window.scroll("html", 0, 0)
+
+  // On the smallest phones, the game only fits once the toolbar has been scrolled away.
+  Window.scroll_into_view("game")
+  @should_show_game = false
 }
 
 // What's saved may have been edited. If the table can't be laid, its address will say why.
