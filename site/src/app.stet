@@ -1,4 +1,5 @@
 // A game in which a butler coughs over a whisper, to change what gets back to the host.
+import router
 import site
 import widgets/shortcuts
 import ./cards { Cards }
@@ -21,6 +22,9 @@ with Copier = BrowserCopier {}
 
 // No handler or task gets round `play.cough`, which coughs on the beat that's drawn.
 claim never uses Round.cough_on except [play.cough]
+
+// Nor does any move to a new address without seeing that Back can find the dinner that it leaves.
+claim never uses router.push except [play.admit_one_more]
 
 view Page() {
   var listener = shortcuts.Listener()
