@@ -113,7 +113,8 @@ only tested. REVIEWS.md lists the known bugs.
   push it off. It lists none twice, and makes up no table or star (guest_book.stet). That a tab
   merges when its save has been overwritten is only tested.
 
-The compiler also checks that every cough on the page goes through `play.cough` (app.stet).
+The compiler also checks that every cough on the page goes through `play.cough`, and every
+`router.push` through `play.leave_for` (app.stet).
 
 These are only tested.
 
@@ -155,6 +156,7 @@ These are only tested.
   dinners, and 49 of all shapes at the longest narration and endings (windows.tests). Only one set of
   fonts was tried.
 - That each button which opens a dinner brings the game into sight, on three phones.
+- That Back finds the dinner that each button left, even after a reload.
 - That a double click doesn't cough, and that other presses do.
 - That the dinner stands still behind a dialog.
 - Which dinner an address opens, and that one which leads to none says so. The notice is marked as
@@ -186,7 +188,7 @@ One test plays with the sound on, but none checks how it sounds.
 - The 299 pot luck tables that repeat another stay, since a shared address must keep its dinner.
 - An address that gives a value for `dinner` or `table`, and leads to no dinner, opens the usual one
   with a notice at the top. That's an alert for screen readers, and play goes on under it. It goes
-  when it's dismissed or a dinner is picked, and comes back with the address. A blank, as in
+  when it's dismissed or a dinner is picked, and comes back with a fresh visit. A blank, as in
   `?table=`, isn't a value. If `dinner` is a number, `table` is ignored.
 - A private table's address is refused for the first fault that's found: in the guests' names, the
   message, the seating, the target, and then the chain. A target of another length or number of
@@ -198,8 +200,9 @@ One test plays with the sound on, but none checks how it sounds.
 - If two tabs save at the same moment, the browser keeps one save, and the other tab then puts its
   own back. Those tables may be listed in either order. A tab that's closed in that very moment
   can't do so. Clearing the site's data isn't undone by a tab that's open.
-- "One more guest" first gives the dinner just won its own address, if it was opened as the usual
-  one. Back then finds it even after a reload, and without any notice that it had.
+- Any button that leaves a dinner first gives it its own address, if it was opened as the usual one.
+  Back then finds it even after a reload, and without any notice that it had. A fresh visit with no
+  query still opens the first undelivered dinner.
 - Letting a whisper pass, or moving its letters by hand, starts it, and so ends the news of a guest.
 - Until its search is done, a menu offers only its blank and the word that's chosen.
 - Whichever button opens a dinner, the page goes back to its top, or on the smallest phones to

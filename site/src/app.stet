@@ -24,7 +24,7 @@ with Copier = BrowserCopier {}
 claim never uses Round.cough_on except [play.cough]
 
 // Nor does any move to a new address without seeing that Back can find the dinner that it leaves.
-claim never uses router.push except [play.admit_one_more]
+claim never uses router.push except [play.leave_for]
 
 view Page() {
   var listener = shortcuts.Listener()

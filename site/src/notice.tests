@@ -19,7 +19,7 @@ test "a mistyped address says so, and dismissing that leaves the dinner where it
   butler.wait_for_bubble(tab, "boat")
 }
 
-test "picking any dinner takes the notice away, and Back brings it back" {
+test "picking any dinner takes the notice away, and Back doesn't bring it back" {
   tab = open(each("/?table=1000", "/?table=0", "/?dinner=13", "/?dinner=x", "/?dinner=99&table=4"))
   title = each("1. A Quiet Supper", "2. Tea with the Bishop")
   if each(false, true) { tab.click("Dismiss") }
@@ -27,7 +27,7 @@ test "picking any dinner takes the notice away, and Back brings it back" {
   tab.click(css(".invitation", showing: title))
   expect tab.is_visible(title) and not has_notice(tab)
   tab.back()
-  expect tab.is_visible("1. A Quiet Supper") and has_notice(tab)
+  expect tab.is_visible("1. A Quiet Supper") and not has_notice(tab)
 }
 
 test "there's no notice at an address that names a real dinner, or none at all" {

@@ -133,8 +133,21 @@ task follow_address {
 }
 
 pub fn attend(chosen: Occasion) {
-  router.push(chosen.address())
+  leave_for(chosen.address())
   lay_table(chosen)
+}
+
+pub fn leave_for(address: Href) {
+  if @destination is :named(_) {
+    router.push(address)
+  } else {
+    // Back has to find this dinner, and after a reload it may no longer be the usual one. If it's
+    // also the one that was picked, pushing its address straight away would add no step to undo.
+    router.replace(@occasion.address())
+    router.push("?")
+    router.replace(address)
+  }
+
   @should_show_game = true
 }
 
@@ -145,23 +158,21 @@ task show_game {
   await next_draw()
   Window.scroll("html", 0, 0)
 
-  // On the smallest phones, the game only fits once the toolbar has been scrolled away.
-  Window.scroll_into_view("game")
+  // On the smallest phones, the game only fits once the toolbar has been scrolled away. A notice
+  // has to be seen, so it isn't.
+  if @destination is :named(_) { Window.scroll_into_view("game") }
   @should_show_game = false
 }
 
 // What's saved may have been edited. If the table can't be laid, its address will say why.
 pub fn attend_again(plan: Plan) {
-  laid = PrivateDinner(plan) catch _ { return router.push(plan.address()) }
+  laid = PrivateDinner(plan) catch _ { return leave_for(plan.address()) }
   attend(:private(laid))
 }
 
 pub fn admit_one_more() {
   var rng = random.new(Random.bytes(8).load_le64(0))
   arrival = uninvited.turn_up(@round.dinner, edit rng)
-
-  // Back has to find the dinner just won, and after a reload that's no longer the usual one.
-  if @destination is not :named(_) { router.replace(@occasion.address()) }
   attend(:private(arrival.laid))
   @just_arrived = arrival.newcomer
 }
