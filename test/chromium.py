@@ -86,7 +86,13 @@ class Tab:
 
     def arrive(self, move):
         """Runs a script that leads to another address, and waits until that shows a dinner."""
+        self.set_off(move)
+        self.wait_for_arrival()
+
+    def set_off(self, move):
         self.run(f"window.is_left = true; onpageshow = onpopstate = () => window.is_left = false; {move}")
+
+    def wait_for_arrival(self):
         while True:
             with contextlib.suppress(KeyError):  # The old page may go while it's being asked.
                 if self.run('return !window.is_left && shows("Dinners")'):

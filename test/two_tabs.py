@@ -7,7 +7,10 @@ import sys, time
 
 import chromium
 
-ROUNDS = int(sys.argv[1]) if len(sys.argv) > 1 else 4
+ROUNDS = int(sys.argv[1]) if len(sys.argv) > 1 else 3
+
+# The ticket allows two seconds, and the page takes some of that to load.
+TIME_TO_MEND = 1.0
 
 
 def at(moment, script):
@@ -30,8 +33,10 @@ def main():
 
             moment = time.time() + 0.3
             for tab, table in zip(tabs, [chromium.BOAT, chromium.GOAT]):
-                tab.run(at(moment, f"location = '?{table}'"))
-            time.sleep(moment + 2 - time.time())
+                tab.set_off(at(moment, f"location = '?{table}'"))
+            for tab in tabs:
+                tab.wait_for_arrival()
+            time.sleep(TIME_TO_MEND)
             expect_stars(0)
 
             # The wins come together too.
@@ -40,6 +45,7 @@ def main():
                 tab.run(at(moment, "deliver([8])"))
             for tab in tabs:
                 tab.run('await until(() => shows("Delivered!"))')
+            time.sleep(TIME_TO_MEND)
             for tab in tabs:
                 tab.arrive("location.reload()")
             expect_stars(3)

@@ -1,5 +1,5 @@
 import test_tabs { BrowserTab, css }
-import ./butler { cough_over, let_pass, open, wait_for }
+import ./butler { cough_over, deliver_by_c, let_pass, open, wait_for }
 
 with test_tabs
 
@@ -7,18 +7,13 @@ fn stars_in(tab: BrowserTab, part: Str) -> Text? {
   tab.attribute(css("{part} .stars"), "aria-label")
 }
 
-fn deliver_boat(tab: BrowserTab) {
-  cough_over(tab, "c")
-  wait_for(tab, "Delivered!")
-}
-
 test "the best result is kept, and the next visit opens the next dinner" {
   tab = open("/")
-  deliver_boat(tab)
+  deliver_by_c(tab)
   expect stars_in(tab, ".verdict") == "3 of 3 stars"
   tab.click("Try again")
   tab.click("Hint")
-  deliver_boat(tab)
+  deliver_by_c(tab)
   expect stars_in(tab, ".verdict") == "2 of 3 stars"
   expect tab.is_visible("1 cough, with help. Par is 1.")
   tab.reload()
@@ -50,17 +45,17 @@ test "a miss earns nothing, and seeing the answer counts as help until the dinne
   tab.click("Close")
   tab.click("Show the shortest chain")
   tab.click("Try again")
-  deliver_boat(tab)
+  deliver_by_c(tab)
   expect stars_in(tab, ".verdict") == "2 of 3 stars"
   tab.click("Dinners")
   tab.click(css(".invitation:first-child"))
-  deliver_boat(tab)
+  deliver_by_c(tab)
   expect stars_in(tab, ".verdict") == "3 of 3 stars"
 }
 
 test "a win at one dinner leaves the stars of the others alone" {
   tab = open("/")
-  deliver_boat(tab)
+  deliver_by_c(tab)
   tab.click("Next dinner")
   tab.click("Hint")
   cough_over(tab, "c")
@@ -94,14 +89,14 @@ test "help counts for the whole of a sitting, and a reload begins a new one" {
   tab.click("Start the whisper")
   tab.click("Go back")
   for again in ["Try again", "Replay from Captain Brine", "Try again"] {
-    deliver_boat(tab)
+    deliver_by_c(tab)
     expect stars_in(tab, ".verdict") == "2 of 3 stars"
     expect tab.is_visible("1 cough, with help. Par is 1.")
     tab.click(again)
   }
 
   tab.reload()
-  deliver_boat(tab)
+  deliver_by_c(tab)
   expect stars_in(tab, ".verdict") == "3 of 3 stars"
   expect tab.is_visible("1 cough, with no help. Par is 1.")
 }
