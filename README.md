@@ -7,7 +7,7 @@ the hole with a word of their own, so that "pass the salt" can come back as "jai
 It's written in Stet, whose pages are experimental, and has only been tried in Chromium.
 
     stet run --watch    # serves the page, and needs Node 22.15 or later
-    stet test           # runs the tests, and with --scripts times the largest tables in Chromium
+    stet test           # runs the tests, and with --scripts tries the built page in Chromium
     stet prove          # proves the claims
     stet release        # writes the site to site/dist
 
@@ -58,7 +58,8 @@ puts it first with the stars just won. They never count toward the season's 36.
 After "Delivered!" at any dinner with fewer than six guests, "One more guest" starts a private
 dinner with the same message and target. A newcomer squeezes in, and the others keep their order.
 The narration says who has turned up uninvited, until the first whisper starts, a hint is asked for,
-or another dinner opens. The browser's Back returns to the start of the dinner just won.
+or another dinner opens. The browser's Back returns to the start of the dinner just won. Each press
+takes a place in "Your tables", and so can push off the oldest.
 
 Who comes is left to chance, and so is their seat, but **only among the seats that leave the target
 in reach.** A newcomer sets the pace at which the next guest hears, and that can spoil every chain.
@@ -69,7 +70,7 @@ The last seat never does, so anyone can come.
 These rules are proved, at a table of any size, against a plain statement of the game in
 rulebook.stet. The proofs cover the code that works out each answer, and say that an answer is right
 whenever one is given. That the page asks at the right moment, and shows or saves the answer, is
-only tested. REVIEWS.md lists the known bugs.
+only tested.
 
 - **A cough blots out the letters that are in flight on its beat, and no others** (hearing.stet).
   The letters leave one a beat, as the phrase is spelled (phrase.stet, rulebook.stet). The list of
@@ -145,13 +146,13 @@ These are only tested.
   stars never go to the season. At the slowest table that a search could find, it opens in 0.2
   seconds (test/in_good_time.py).
 - That when two tabs save at the same moment, both keep their tables and stars, the season's too.
-  collisions.tests tries each kind of pair, and test/two_tabs.py races two real tabs.
+  collisions.tests tries each kind of pair, and test/two_tabs.py races two real tabs. It does so
+  twenty times in slow/, which the gate doesn't run.
 - That Back and Forward put a table first when the browser restores its page
   (test/back_and_forward.py).
 - That the keys work from every control, and that no window crops the writing in the picture.
 - That a phone on its side shows the whole game, which is measured through each dinner of the season
-  and four private ones. So are the three buttons and the news of a guest, at four dinners. It
-  isn't measured under a notice, which hides the row of letters (REVIEWS.md).
+  and four private ones. So are the three buttons and the news of a guest, at four dinners.
 - That other windows show the whole game and its ending. Six low ones are measured through two long
   dinners, and 49 of all shapes at the longest narration and endings (windows.tests). Only one set of
   fonts was tried.
@@ -166,7 +167,7 @@ These are only tested.
 
 One test plays with the sound on, but none checks how it sounds.
 
-## Its other rules
+## Its other rules and limits
 
 - The host starts the message, and can't be coughed at when it comes back.
 - A cough blots every letter in flight, which is one to three by the speaker's pace. The host and
@@ -177,6 +178,7 @@ One test plays with the sound on, but none checks how it sounds.
 - A press of the big button by mouse or finger does nothing if it begins within half a second of the
   click or tap that started the whisper, however long it's held. Moving the letters by hand, or
   starting the turn again, ends that wait. The keyboard is never delayed, and starts no wait.
+- A swipe that begins on "Cough!" coughs, since a cough can't wait for the finger to lift.
 - Nothing in the dinner moves on while a dialog is open, though the candles still flicker. When it
   closes, the dinner carries on, and a frown or a verdict has its whole time again.
 - Going back is free. It undoes a cough along with what it did, so a chain never has two for one
@@ -185,11 +187,13 @@ One test plays with the sound on, but none checks how it sounds.
   replaying from a guest stay in that sitting. A reload, or picking the dinner again, begins a new
   one with no help counted. The game can't know what a player remembers, so the star for no help
   only says that there was none in that sitting.
+- Where a hint fits two words, only the outline on the row of letters tells which.
 - The 299 pot luck tables that repeat another stay, since a shared address must keep its dinner.
 - An address that gives a value for `dinner` or `table`, and leads to no dinner, opens the usual one
   with a notice at the top. That's an alert for screen readers, and play goes on under it. It goes
   when it's dismissed or a dinner is picked, and comes back with a fresh visit. A blank, as in
   `?table=`, isn't a value. If `dinner` is a number, `table` is ignored.
+- A notice may push the game down until it's dismissed.
 - A private table's address is refused for the first fault that's found: in the guests' names, the
   message, the seating, the target, and then the chain. A target of another length or number of
   words only lacks a chain. Names are separated by commas alone, with no spaces.
@@ -197,6 +201,7 @@ One test plays with the sound on, but none checks how it sounds.
   another page. A game that the browser restores carries on where it was, with its help counted, but
   without the news of a guest.
 - A win at a private dinner that can't be saved brings a warning, even if one has been dismissed.
+  The warning's "Dismiss" is faint, which is a known limit.
 - If two tabs save at the same moment, the browser keeps one save, and the other tab then puts its
   own back. Those tables may be listed in either order. A tab that's closed in that very moment
   can't do so. Clearing the site's data isn't undone by a tab that's open.
@@ -204,6 +209,7 @@ One test plays with the sound on, but none checks how it sounds.
   Back then finds it even after a reload, and without any notice that it had. A fresh visit with no
   query still opens the first undelivered dinner.
 - Letting a whisper pass, or moving its letters by hand, starts it, and so ends the news of a guest.
+- A click outside "Lay your own table" drops the draft.
 - Until its search is done, a menu offers only its blank and the word that's chosen.
 - Whichever button opens a dinner, the page goes back to its top, or on the smallest phones to
   the game.
