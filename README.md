@@ -201,7 +201,8 @@ One test plays with the sound on, but none checks how it sounds.
   another page. A game that the browser restores carries on where it was, with its help counted, but
   without the news of a guest.
 - A win at a private dinner that can't be saved brings a warning, even if one has been dismissed.
-  The warning's "Dismiss" is faint, which is a known limit.
+  An unsaved win in the season brings no second warning, and the warning's "Dismiss" is faint. Those
+  are known limits.
 - If two tabs save at the same moment, the browser keeps one save, and the other tab then puts its
   own back. Those tables may be listed in either order. A tab that's closed in that very moment
   can't do so. Clearing the site's data isn't undone by a tab that's open.
