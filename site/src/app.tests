@@ -1,5 +1,5 @@
 import test_tabs { css, wait }
-import ./butler { cough_over, in_flight, let_pass, open, wait_for_bubble, wait_for_letters }
+import ./helpers/butler { cough_over, in_flight, let_pass, open, wait_for_bubble, wait_for_letters }
 
 with test_tabs
 

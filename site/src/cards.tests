@@ -1,12 +1,12 @@
 import test_tabs { css }
-import ./butler { cough_over, open, wait_for, wait_for_bubble }
+import ./helpers/butler { cough_over, open, seated, wait_for, wait_for_bubble }
 
 with test_tabs
 
 test "each card has its guest's words in order, and the pace of whoever whispers to them" {
   tab = open("/?dinner=5")
   expect tab.is_visible("Par: 2 coughs")
-  expect tab.texts(css(".place-card h3")) == ["Chef Roux", "Colonel Blast", "Farmer Furrow"]
+  expect seated(tab) == ["Chef Roux", "Colonel Blast", "Farmer Furrow"]
   expect tab.texts(css(".place-card small"))
     == ["hears 1 letter at a time", "hears 2 letters at a time", "hears 1 letter at a time"]
   expect tab.texts(css("#current-card .words li")).join(" ") == "soup cake pie ham jam egg meat"

@@ -1,5 +1,5 @@
 import test_tabs { BrowserTab, css }
-import ./butler { cough_over, let_pass, open, wait_for }
+import ./helpers/butler { cough_over, let_pass, open, wait_for }
 
 with test_tabs
 

@@ -1,7 +1,7 @@
 // A browser has no lock on its storage, so a tab may save without having seen another's last save.
 import test_tabs { BrowserTab, css }
-import ./butler { boat_table, cough_on, follow_hints, goat_table, open, wait_for }
-import ./guest_book { listed }
+import ./helpers/butler { boat_table, cough_on, follow_hints, goat_table, open, stars_in, wait_for }
+import ./helpers/saves { SavedTable, listed, store_tables }
 
 with test_tabs
 
@@ -41,15 +41,12 @@ test "whichever two saves collide, both tables are kept with their best stars, a
   set_time_limit(240s)
   first = Deed { address: boat_table, stars: each(0, 3) }
   second = Deed { address: each(boat_table, goat_table), stars: each(0, 2) }
-
-  // These are written as every version of the page has saved them.
   letters = each("", "abcdefghijkl").bytes.map(letter => Char(letter))
-  entries = letters.map(letter => {
-    plan = "\"message\":\"{letter} coat\",\"guests\":[\"sailor\"],\"target\":\"{letter} boat\""
-    "\{\"plan\":\{{plan}},\"stars\":1}"
+  older = letters.map(letter => {
+    SavedTable { message: "{letter} coat", guests: ["sailor"], target: "{letter} boat", stars: 1 }
   })
 
-  open("/").store(:local, "own-tables", "[{entries.join(",")}]")
+  store_tables(open("/"), older)
   tables = listed(collide(first, second))
   latest: List<Text> = if second.address == boat_table {
     ["take my boat: {max(first.stars, second.stars)} of 3 stars"]
@@ -69,5 +66,5 @@ test "when two wins in the season collide, each dinner keeps its best stars" {
   tab = collide(Deed { address: "/?dinner=1", stars: 3 }, Deed { address, stars: 2 })
   tab.click("Dinners")
   expect tab.is_visible("{total} of 36 stars")
-  expect tab.attribute(css(".invitation:first-child .stars"), "aria-label") == "3 of 3 stars"
+  expect stars_in(tab, ".invitation:first-child") == "3 of 3 stars"
 }

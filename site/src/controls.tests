@@ -1,5 +1,5 @@
 import test_tabs { css, wait }
-import ./butler { cough_over, let_pass, open, wait_for, wait_for_bubble }
+import ./helpers/butler { cough_over, let_pass, open, wait_for, wait_for_bubble }
 
 with test_tabs
 

@@ -1,5 +1,5 @@
 import test_tabs { css, open_tab, wait }
-import ./butler { cough_over, in_flight, open, wait_for_letters }
+import ./helpers/butler { cough_over, in_flight, open, seated, wait_for_letters }
 
 with test_tabs
 
@@ -41,8 +41,7 @@ test "a pot luck table's address gives a friend the same dinner" {
 test "the page finds the same dinner at a table's address as the rules' tests do" {
   tab = open("/?table=41")
   expect tab.texts(css(".goal q")) == ["the cab is in the lane", "the cat is in the band"]
-  expect tab.texts(css(".place-card h3"))
-    == ["Judge Gavel", "Farmer Furrow", "Captain Brine", "Dame Aria"]
+  expect seated(tab) == ["Judge Gavel", "Farmer Furrow", "Captain Brine", "Dame Aria"]
   expect tab.is_visible("Par: 3 coughs")
 }
 

@@ -1,23 +1,11 @@
 import test_tabs { BrowserTab, css, open_tab, role }
-import ./butler {
+import ./helpers/butler {
   boat_table, boot_table, deliver_by_c, goat_table, deliver_boot, follow_hints, let_pass, open,
   pea_table, wait_for,
 }
+import ./helpers/saves { SavedTable, listed, store_tables }
 
 with test_tabs
-
-// Each of "Your tables", as its target and its stars.
-pub fn listed(tab: BrowserTab) -> List<Text> {
-  tab.click("Dinners")
-  targets = tab.texts(css(".own-table q"))
-  lines = List.filled_by(targets.size, i => {
-    stars = tab.attribute(css(".own-table:nth-child({i + 1}) .stars"), "aria-label")
-    "{targets[i]}: {stars else "no stars"}"
-  })
-
-  tab.click("Close")
-  lines
-}
 
 test "a table is kept with its best stars, which aren't the season's" {
   tab = open(boot_table)
@@ -185,8 +173,10 @@ test "tabs stop saving once their books are merged" (
 
 test "a saved table that can't be delivered doesn't open" {
   tab = open("/?dinner=2")
-  plan = `{"message": "take my coat", "guests": ["farmer", "sailor"], "target": "take my boot"}`
-  tab.store(:local, "own-tables", "[\{\"plan\": {plan}, \"stars\": 1}]")
+  guests: List<Text> = ["farmer", "sailor"]
+  store_tables(tab, [
+    SavedTable { message: "take my coat", guests, target: "take my boot", stars: 1 },
+  ])
   tab.click("Dinners")
   tab.click(css(".own-table"))
   expect tab.is_visible("1. A Quiet Supper")

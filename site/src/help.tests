@@ -1,5 +1,5 @@
 import test_tabs
-import ./butler { open }
+import ./helpers/butler { open }
 
 test "the game's keys do nothing until the help is closed" with test_tabs {
   tab = open("/")

@@ -1,7 +1,7 @@
 // A dinner that one of the game's buttons opens is in sight, however far the page had been
 // scrolled.
 import test_tabs { BoundingBox, BrowserTab, css, wait }
-import ./butler { boot_table }
+import ./helpers/butler { boot_table }
 import ./sideways { is_inside, open_phone }
 
 with test_tabs

@@ -1,7 +1,7 @@
 // The game's keys work wherever the focus is. These tests find the controls by tabbing through the
 // page, so they cover any that's added later.
 import test_tabs { BrowserTab, css }
-import ./butler { in_flight, open }
+import ./helpers/butler { in_flight, open }
 
 with test_tabs
 

@@ -1,6 +1,6 @@
 import test_tabs { BrowserTab, css, wait }
-import ./butler { boot_table, deliver_boot, open }
-import ./host { choose, invite, offered, open_dialog, summary }
+import ./helpers/butler { boot_table, deliver_boot, open, stars_in }
+import ./helpers/host { choose, invite, offered, open_dialog, seating, summary }
 
 with test_tabs
 
@@ -22,7 +22,7 @@ test "a table is laid, sat down to and won, and laying it isn't help" {
   tab.reload()
   tab.click("Dinners")
   expect tab.texts(css(".own-table q")) == ["take my boot"] and tab.is_visible("0 of 36 stars")
-  expect tab.attribute(css(".own-table .stars"), "aria-label") == "3 of 3 stars"
+  expect stars_in(tab, ".own-table") == "3 of 3 stars"
 }
 
 test "the menus can be filled in any order, and blanked again" {
@@ -100,10 +100,6 @@ test "typing spaces and H's leaves the dinner where it was, with no help counted
   butler.wait_for(tab, "1 cough, with no help. Par is 1.")
 }
 
-fn seated(tab: BrowserTab) -> Text {
-  tab.texts(css(".seats b")).map(title => copy (title.cut(' ').1 else "")).join(" ")
-}
-
 test "up to six guests are added, moved and removed, with their portraits and paces" {
   set_time_limit(120s)
   tab = open("/")
@@ -114,11 +110,12 @@ test "up to six guests are added, moved and removed, with their portraits and pa
   expect tab.texts(css(".seats .portrait small"))[..3]
     == ["3 letters at a time", "1 letter at a time", "2 letters at a time"]
   for press in ["Move Dame Aria earlier", "Move Mr Sterling later"] { tab.press_in(press, "enter") }
-  expect seated(tab) == "Aria Pew Roux Gavel Atlas Sterling"
+  expect seating(tab) == "Aria Pew Roux Gavel Atlas Sterling"
   tab.click("Move Dame Aria later")
   tab.click("Move Miss Atlas earlier")
-  expect seated(tab) == "Pew Aria Roux Atlas Gavel Sterling"
+  expect seating(tab) == "Pew Aria Roux Atlas Gavel Sterling"
   tab.click("Remove Chef Roux")
   invite(tab, ["Bishop Pew", "Captain Brine"])
-  expect seated(tab) == "Aria Atlas Gavel Sterling Brine" and tab.count(css(".guest:disabled")) == 0
+  expect seating(tab) == "Aria Atlas Gavel Sterling Brine"
+    and tab.count(css(".guest:disabled")) == 0
 }

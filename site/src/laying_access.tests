@@ -1,7 +1,7 @@
 // A table can be laid by keyboard alone, and on a phone either way up.
 import test_tabs { BoundingBox, BrowserTab, css, wait }
-import ./butler { largest_table, open, pea_table }
-import ./host { choose, summary }
+import ./helpers/butler { largest_table, open, pea_table }
+import ./helpers/host { choose, summary }
 import ./sideways { is_inside, open_phone }
 
 with test_tabs

@@ -1,6 +1,7 @@
 // Back returns to the dinner that one of the game's buttons left.
 import test_tabs { BrowserTab, css, role, wait }
-import ./butler { deliver_by_c, open }
+import ./helpers/butler { deliver_by_c, open }
+import ./helpers/saves { SavedTable, store_tables }
 
 with test_tabs
 
@@ -59,11 +60,10 @@ test "whichever button leaves a dinner that has no address, one Back finds it, w
   tab = open("/?dinner=3")
 
   // The second of these can't be laid, so its button leads to a notice.
-  tables = ["goat", "moat"].map(target => {
-    "\{\"plan\": \{\"message\": \"coat\", \"guests\": [\"farmer\"], \"target\": \"{target}\"}}"
-  })
+  tables =
+    ["goat", "moat"].map(target => { SavedTable { message: "coat", guests: ["farmer"], target } })
 
-  tab.store(:local, "own-tables", "[{tables.join(", ")}]")
+  store_tables(tab, tables)
   tab.visit(each("/", "/?dinner=13"))
   deliver_by_c(tab)
   leave(tab, each(Way.all))

@@ -1,5 +1,5 @@
 import test_tabs
-import ./butler { cough_over, let_pass, open, wait_for }
+import ./helpers/butler { cough_over, let_pass, open, wait_for }
 
 test "the narration says what each cough did" with test_tabs {
   (letters, line) = each(

@@ -1,5 +1,6 @@
 import test_tabs { BrowserTab, css, role }
-import ./butler { in_flight, open }
+import ./helpers/butler { in_flight, open }
+import ./helpers/saves { store_results }
 
 with test_tabs
 
@@ -86,7 +87,7 @@ test "an address opens the dinner that it asks for, or else the usual one with t
   tab = open("/")
 
   // With the first dinner delivered, the usual one is the second, which no value here names.
-  tab.store(:local, "best-results", `[{"dinner": 1, "stars": 3}]`)
+  store_results(tab, [1], 3)
   for table_number in values {
     tab.visit("/?from=mail{parameter("dinner", dinner)}{parameter("table", table_number)}")
     title = title_for(dinner, table_number)

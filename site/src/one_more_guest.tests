@@ -1,19 +1,13 @@
 // "One more guest" lays the dinner just won again, with a newcomer.
 import test_tabs { BrowserTab, css, open_tab, role }
-import ./butler { cough_on, cough_over, follow_hints, let_pass, open, wait_for }
+import ./helpers/butler {
+  cough_on, cough_over, follow_hints, let_pass, narration, open, seated, stars_in, wait_for,
+}
 import ./guests { Guest }
 
 with test_tabs
 
-fn seated(tab: BrowserTab) -> List<Text> { tab.texts(css(".place-card h3")) }
-
-fn narration(tab: BrowserTab) -> Text { tab.texts(css(".narration")).join("") }
-
 fn is_announced(tab: BrowserTab) -> Bool { tab.has_text(css("body"), "uninvited") }
-
-fn stars_in(tab: BrowserTab, part: Str) -> Text? {
-  tab.attribute(css("{part} .stars"), "aria-label")
-}
 
 // Wins by the hints, presses the button, and checks what holds of every such table. Returns the
 // newcomer.

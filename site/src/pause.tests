@@ -1,6 +1,6 @@
 // The dinner stands still while a dialog is open.
 import test_tabs { BrowserTab, css, wait }
-import ./butler { cough_over, open, wait_for, wait_for_bubble }
+import ./helpers/butler { cough_over, narration, open, wait_for, wait_for_bubble }
 
 with test_tabs
 
@@ -41,7 +41,7 @@ test "whenever a dialog is opened, nothing moves on until it's closed, and then 
   for _ in 0..20 {
     if tab.is_visible("Not quite") { break }
     if tab.is_visible("Start the whisper") { tab.click("Let it pass") }
-    lines.add(tab.texts(css(".narration")).join(""))
+    lines.add(narration(tab))
     tab.click(dialog)
     before = glance(tab)
     wait(3s)
@@ -49,9 +49,9 @@ test "whenever a dialog is opened, nothing moves on until it's closed, and then 
     tab.press("escape")
 
     // A frown or a verdict may start its time again, so it gets long enough to end.
-    line = tab.texts(css(".narration"))
+    line = narration(tab)
     for _ in 0..11 {
-      if tab.texts(css(".narration")) == line { wait(200ms) }
+      if narration(tab) == line { wait(200ms) }
     }
   }
 

@@ -1,5 +1,5 @@
 import test_tabs { BrowserTab, css, wait }
-import ./butler { in_flight, open, wait_for, wait_for_letters }
+import ./helpers/butler { in_flight, open, wait_for, wait_for_letters }
 import ./model
 import ./guests
 

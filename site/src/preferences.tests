@@ -1,5 +1,5 @@
 import test_tabs { open_tab, wait }
-import ./butler { in_flight, open, wait_for }
+import ./helpers/butler { in_flight, open, wait_for }
 
 with test_tabs
 

@@ -1,6 +1,6 @@
 // The big button both starts a whisper and coughs, so one gesture mustn't do both.
 import test_tabs { BrowserTab, css, wait }
-import ./butler { in_flight, open, wait_for, wait_for_bubble }
+import ./helpers/butler { in_flight, open, wait_for, wait_for_bubble }
 
 with test_tabs
 

@@ -1,6 +1,8 @@
 // A private dinner opens from its address, and plays like any other.
 import test_tabs { css, role }
-import ./butler { boot_table, deliver_boot, follow_hints, largest_table, open, pea_table }
+import ./helpers/butler {
+  boot_table, deliver_boot, follow_hints, largest_table, open, pea_table, seated, stars_in,
+}
 
 with test_tabs
 
@@ -10,10 +12,10 @@ test "an address opens its private dinner, which has cards, stars and a chain" {
   )
   expect tab.is_visible("A Private Dinner") and tab.count(role(:alert)) == 0
   expect tab.texts(css(".goal q")) == ["take my coat", "take my boot"]
-  expect tab.texts(css(".place-card h3")) == ["Captain Brine", "Farmer Furrow"]
+  expect seated(tab) == ["Captain Brine", "Farmer Furrow"]
   expect tab.texts(css(".in-target")) == ["boot"] and tab.is_visible("Par: 2 coughs")
   deliver_boot(tab)
-  expect tab.attribute(css(".verdict .stars"), "aria-label") == "3 of 3 stars"
+  expect stars_in(tab, ".verdict") == "3 of 3 stars"
   expect tab.texts(css(".chain li:last-child q")) == ["take my boot"]
   tab.click("Next dinner")
   expect tab.address().starts_with("/?table=") and tab.count(css(".place-card")) == 4
@@ -76,6 +78,5 @@ test "the hints deliver the target in par, for two stars, even at the largest ta
 
   tab = open(address)
   follow_hints(tab)
-  expect tab.is_visible(tally)
-    and tab.attribute(css(".verdict .stars"), "aria-label") == "2 of 3 stars"
+  expect tab.is_visible(tally) and stars_in(tab, ".verdict") == "2 of 3 stars"
 }

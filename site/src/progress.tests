@@ -1,11 +1,7 @@
 import test_tabs { BrowserTab, css }
-import ./butler { cough_over, deliver_by_c, let_pass, open, wait_for }
+import ./helpers/butler { cough_over, deliver_by_c, let_pass, open, stars_in, wait_for }
 
 with test_tabs
-
-fn stars_in(tab: BrowserTab, part: Str) -> Text? {
-  tab.attribute(css("{part} .stars"), "aria-label")
-}
 
 test "the best result is kept, and the next visit opens the next dinner" {
   tab = open("/")

@@ -1,6 +1,6 @@
 import test_tabs { css, open_tab, wait }
-import ./butler { boot_table, deliver_boot, largest_table, open, pea_table }
-import ./host { choose, offered, summary }
+import ./helpers/butler { boot_table, deliver_boot, largest_table, open, pea_table, seated }
+import ./helpers/host { choose, offered, summary }
 
 with test_tabs
 
@@ -64,7 +64,7 @@ test "changing a table starts from that table, and closing the dialog leaves it 
   choose(tab, "Word 3, coat", "coat")
   expect summary(tab) == "Change at least one word." and tab.is_disabled("Sit down")
   tab.click("Close")
-  expect tab.texts(css(".place-card h3")) == ["Captain Brine", "Farmer Furrow"]
+  expect seated(tab) == ["Captain Brine", "Farmer Furrow"]
   tab.click("Change this table")
   wait(200ms)
   choose(tab, "Word 3, coat", "goat")

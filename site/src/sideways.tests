@@ -1,6 +1,6 @@
 // A phone on its side shows all that a turn needs, with no scrolling.
 import test_tabs { BoundingBox, BrowserTab, css, open_blank_tab, wait }
-import ./butler { wait_for, wait_for_bubble }
+import ./helpers/butler { wait_for, wait_for_bubble }
 import ./occasion { Occasion }
 import ./phrase
 import ./private_dinner { Plan, PrivateDinner }

@@ -1,6 +1,6 @@
 // Every window from 667 by 375 up shows the whole game, with no scrolling.
 import test_tabs { BoundingBox, BrowserTab, becomes_true, css }
-import ./butler { open }
+import ./helpers/butler { open }
 import ./occasion { Occasion }
 import ./sideways {
   expect_game_is_legible, expect_picture_is_legible, follow_dinner, is_inside, open_phone,

@@ -1,5 +1,5 @@
 import test_tabs { BrowserTab, css, wait }
-import ../butler { let_pass, open, wait_for }
+import ../helpers/butler { let_pass, open, wait_for }
 
 // The colors of the coats at the two ends of the letters' flight.
 fn coats(tab: BrowserTab) -> List<Text?> {

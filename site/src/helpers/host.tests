@@ -16,6 +16,11 @@ pub fn choose(tab: BrowserTab, menu: Str, word: Str) {
   wait(200ms)
 }
 
+// The last names of those who've been invited, in the order of their seats.
+pub fn seating(tab: BrowserTab) -> Text {
+  tab.texts(css(".seats b")).map(title => copy (title.cut(' ').1 else "")).join(" ")
+}
+
 // The words in each menu, after its blank.
 pub fn offered(tab: BrowserTab) -> List<Text> {
   List.filled_by(tab.count(css(".menu")), i => {

@@ -29,6 +29,15 @@ fn watch_until(is_seen: fn() -> Bool) {
 
 pub fn in_flight(tab: BrowserTab) -> Text { tab.texts(css(".stage .letter")).join("") }
 
+// The guests, as their place cards name them.
+pub fn seated(tab: BrowserTab) -> List<Text> { tab.texts(css(".place-card h3")) }
+
+pub fn narration(tab: BrowserTab) -> Text { tab.texts(css(".narration")).join("") }
+
+pub fn stars_in(tab: BrowserTab, part: Str) -> Text? {
+  tab.attribute(css("{part} .stars"), "aria-label")
+}
+
 pub fn wait_for_letters(tab: BrowserTab, letters: Str) {
   watch_until(() => in_flight(tab) == letters)
 }
