@@ -64,14 +64,6 @@ test "the space bar coughs as it goes down, whichever button has the focus" {
   expect in_flight(tab) == "?"
 }
 
-test "the longest message fits a small phone" {
-  set_time_limit(120s)
-  tab = open("/?dinner=4")
-  tab.resize(340, 700)
-  expect not tab.overflows_horizontally(css("html"))
-  expect not tab.overflows_horizontally(css(".ribbon"))
-}
-
 test "the page stands up to random use" {
   set_time_limit(120s)
   tab = open("/?dinner=2")

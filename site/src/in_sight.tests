@@ -1,21 +1,14 @@
-// A dinner that one of the game's buttons opens is in sight, however far the page had been
+// A button that opens or replays a dinner brings it into sight, however far the page had been
 // scrolled.
-import test_tabs { BoundingBox, BrowserTab, css, wait }
-import ./helpers/butler { boot_table }
-import ./sideways { is_inside, open_phone }
+import test_tabs { BrowserTab, css, wait }
+import ./helpers/butler { boot_table, open_phone }
+import ./helpers/sight { expect_finger_sized, expect_game_in_sight, expect_legible }
 
 with test_tabs
 
 fn scroll_to_the_end(tab: BrowserTab) {
   tab.scroll_by(css("aside h2"), 0.0, 5000.0)
   expect tab.bounding_box(css(".app")).y < 0.0
-}
-
-fn expect_game_in_sight(tab: BrowserTab, width: Int, height: Int) {
-  wait(500ms)
-  window = BoundingBox { x: 0.0, y: 0.0, width: F64(width), height: F64(height) }
-  boxes = tab.bounding_boxes(css(".target, .stage, .controls button"))
-  expect boxes.size == 6 and boxes.all(box => is_inside(box, window))
 }
 
 test "sitting down to a changed table brings the game back from the end of the cards" {
@@ -28,6 +21,7 @@ test "sitting down to a changed table brings the game back from the end of the c
   tab.type("Word 3, coat", "goat")
   wait(200ms)
   tab.tap("Sit down")
+  wait(500ms)
   expect_game_in_sight(tab, width, height)
   expect tab.texts(css(".target")) == ["take my goat"] and tab.is_visible("Par: 1 cough")
   tab.press("space")
@@ -64,5 +58,18 @@ test "whichever button opens a dinner, it's in sight, even on a phone that has t
     tab.tap(css(way.button))
   }
 
+  wait(500ms)
   expect_game_in_sight(tab, width, height)
+}
+
+test "replaying from the chain, which is below the game, brings the game back" {
+  set_time_limit(120s)
+  tab = open_phone("/", 667, 375)
+  butler.let_pass(tab)
+  butler.wait_for(tab, "Not quite")
+  tab.scroll_by(css(".stage"), 0.0, each(170.0, 400.0))
+  tab.tap("Replay from Captain Brine")
+  expect_game_in_sight(tab, 667, 375)
+  expect_legible(tab, 667, 375)
+  expect_finger_sized(tab)
 }

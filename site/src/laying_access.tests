@@ -1,8 +1,8 @@
 // A table can be laid by keyboard alone, and on a phone either way up.
-import test_tabs { BoundingBox, BrowserTab, css, wait }
-import ./helpers/butler { largest_table, open, pea_table }
+import test_tabs { BrowserTab, css, wait }
+import ./helpers/butler { largest_table, open, open_phone, pea_table }
 import ./helpers/host { choose, summary }
-import ./sideways { is_inside, open_phone }
+import ./helpers/sight { is_inside, is_scrolled, window_box }
 
 with test_tabs
 
@@ -60,7 +60,7 @@ test "a guest's handle moves them by the keys, and Escape lets go without closin
 
 fn expect_dialog_fits(tab: BrowserTab, width: Int, height: Int) {
   frame = tab.bounding_box(css("dialog"))
-  expect is_inside(frame, BoundingBox { x: 0.0, y: 0.0, width: F64(width), height: F64(height) })
+  expect is_inside(frame, window_box(width, height))
   expect not tab.overflows_horizontally(css("dialog"))
 }
 
@@ -84,7 +84,7 @@ test "a table is laid and played with a finger, on a phone either way up" {
   choose(tab, "Word 2, tea", "pea")
   expect_dialog_fits(tab, width, height)
   tab.tap("Sit down")
-  expect tab.bounding_box(css(".app")).y == 0.0
+  expect not is_scrolled(tab)
   tab.tap("Let it pass")
   butler.wait_for(tab, "Start the whisper")
   tab.type("Move the letters", "4")

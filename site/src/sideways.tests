@@ -1,66 +1,16 @@
 // A phone on its side shows all that a turn needs, with no scrolling.
-import test_tabs { BoundingBox, BrowserTab, css, open_blank_tab, wait }
-import ./helpers/butler { wait_for, wait_for_bubble }
+import test_tabs { BrowserTab, css }
+import ./helpers/butler { follow_dinner, open_phone, wait_for, wait_for_bubble }
+import ./helpers/sight { expect_finger_sized, expect_no_need_to_scroll, is_inside, window_box }
 import ./occasion { Occasion }
 import ./phrase
 import ./private_dinner { Plan, PrivateDinner }
 
 with test_tabs
 
-pub fn open_phone(address: Str, width: Int, height: Int) -> BrowserTab {
-  tab = open_blank_tab()
-  tab.add_touch_screen()
-  tab.resize(width, height)
-  tab.set_reduced_motion(true)
-  tab.store(:local, "preferences", `{"is_muted": true}`)
-  tab.visit(address)
-  tab.set_frame_rate(4)
-  tab
-}
-
-pub fn is_inside(box: BoundingBox, frame: BoundingBox) -> Bool {
-  frame.x <= box.x
-    and box.x + box.width <= frame.x + frame.width
-    and frame.y <= box.y
-    and box.y + box.height <= frame.y + frame.height
-}
-
-const parts = ".target, .stage, .ribbon, .narration, .deck button, .deck input"
-
-// The writing in the picture, and the heads at the two ends of the letters' flight.
-const picture = """
-  .stage text, .bubble,
-  .diner[transform^='translate(202'] .head, .diner[transform^='translate(-202'] .head
-  """
-
-pub fn expect_game_is_legible(tab: BrowserTab, width: Int, height: Int) {
-  window = BoundingBox { x: 0.0, y: 0.0, width: F64(width), height: F64(height) }
-  boxes = tab.bounding_boxes(css(parts))
-  expect boxes.size == if tab.value("Tempo") == "by_hand" { 9 } else { 8 }
-  for i, box in boxes {
-    expect is_inside(box, window) and not boxes[..i].any(other => other.overlaps(box))
-  }
-
-  expect_picture_is_legible(tab)
-  expect tab.bounding_boxes(css(".slot")).all(box => is_inside(box, window) and box.width >= 20.0)
-}
-
-pub fn expect_picture_is_legible(tab: BrowserTab) {
-  frame = tab.bounding_box(css(".stage"))
-  expect tab.bounding_boxes(css(picture)).all(box => is_inside(box, frame) and box.height >= 9.0)
-}
-
-// It can all be read, and a finger can hit each control.
-fn expect_game_shows(tab: BrowserTab, width: Int, height: Int) {
-  expect_game_is_legible(tab, width, height)
-  for box in tab.bounding_boxes(css(".deck button, .deck input")) {
-    expect box.width >= 44.0 and box.height >= 44.0
-  }
-}
-
-fn expect_no_need_to_scroll(tab: BrowserTab, width: Int, height: Int) {
-  expect tab.bounding_box(css(".app")).y == 0.0
-  expect_game_shows(tab, width, height)
+fn expect_phone_is_playable(tab: BrowserTab, width: Int, height: Int) {
+  expect_no_need_to_scroll(tab, width, height)
+  expect_finger_sized(tab)
 }
 
 test "the cow gets into the lake with no scrolling" {
@@ -70,44 +20,29 @@ test "the cow gets into the lake with no scrolling" {
   tab.type("Tempo", "By hand")
   for (beat, letters, heard, said) in [(20, "n", "la?e", "lake"), (6, "ar", "c??", "cow")] {
     wait_for(tab, "Start the whisper")
-    expect_no_need_to_scroll(tab, width, height)
+    expect_phone_is_playable(tab, width, height)
     tab.tap("Start the whisper")
     tab.type("Move the letters", "{beat}")
     expect butler.in_flight(tab) == letters
-    expect_no_need_to_scroll(tab, width, height)
+    expect_phone_is_playable(tab, width, height)
     tab.tap("Cough!")
     for text in [heard, said] {
       wait_for_bubble(tab, text)
-      expect_no_need_to_scroll(tab, width, height)
+      expect_phone_is_playable(tab, width, height)
     }
   }
 
   wait_for(tab, "Farmer Furrow returns the message to Lady Drone…")
-  expect_no_need_to_scroll(tab, width, height)
+  expect_phone_is_playable(tab, width, height)
   wait_for(tab, "Delivered!")
   expect tab.texts(css(".bubble")) == ["the cow is in the lake!"]
-}
-
-// Calls `look` whenever the narration changes, and `take_turn` for each guest, until the message is
-// back with the host.
-pub fn follow_dinner(tab: BrowserTab, look: fn(), take_turn: fn()) {
-  var seen = List<Text>()
-  for _ in 0..200 {
-    line = tab.texts(css(".narration"))
-    if line.is_empty() { break }
-    if line != seen { look() }
-    seen = line
-    if tab.is_visible("Start the whisper") { take_turn() } else { wait(600ms) }
-  }
-
-  expect tab.is_visible("Try again")
 }
 
 fn watch_dinner(tab: BrowserTab, windows: [(Int, Int)], take_turn: fn()) {
   follow_dinner(tab, () => {
     for (width, height) in windows {
       tab.resize(width, height)
-      expect_no_need_to_scroll(tab, width, height)
+      expect_phone_is_playable(tab, width, height)
     }
   }, take_turn)
 }
@@ -144,8 +79,7 @@ test "the whole game shows at a private dinner, even with the widest words" {
   })
 
   expect is_inside(tab.bounding_box(css(".bubble text")), tab.bounding_box(css(".bubble")))
-  window = BoundingBox { x: 0.0, y: 0.0, width: 667.0, height: 375.0 }
-  expect is_inside(tab.bounding_box(css(".outcome")), window)
+  expect is_inside(tab.bounding_box(css(".outcome")), window_box(667, 375))
   expect not tab.overflows_horizontally(css("html"))
 }
 
@@ -155,22 +89,15 @@ test "the whole game shows at every tempo, and on a larger phone" {
   tab.type("Tempo", each("By hand", "Steady", "Lively"))
   watch_dinner(tab, [(667, 375), (844, 390), (932, 430)], () => {
     tab.tap("Hint")
-    expect_no_need_to_scroll(tab, 932, 430)
+    expect_phone_is_playable(tab, 932, 430)
     tab.tap("Let it pass")
   })
 }
 
-// The verdict and all three buttons are in view, and the table's frame crops none of them.
-fn expect_ending_shows(tab: BrowserTab, width: Int, height: Int) {
-  window = BoundingBox { x: 0.0, y: 0.0, width: F64(width), height: F64(height) }
-  frame = tab.bounding_box(css(".table"))
-  expect tab.bounding_box(css(".app")).y == 0.0 and is_inside(frame, window)
-  boxes = tab.bounding_boxes(css(".target, .stage, .verdict, .choices button"))
-  expect boxes.size == 6 and not tab.overflows_horizontally(css("html"))
-  for i, box in boxes {
-    expect is_inside(box, frame) and not boxes[..i].any(other => other.overlaps(box))
-    expect i == 0 or box.height >= 44.0
-  }
+fn expect_room_for_three_buttons(tab: BrowserTab, width: Int, height: Int) {
+  expect_no_need_to_scroll(tab, width, height, showing: :ending(3))
+  expect_finger_sized(tab)
+  expect is_inside(tab.bounding_box(css(".table")), window_box(width, height))
 }
 
 test "the ending's three buttons show, and so does the game once a guest has turned up" {
@@ -190,14 +117,14 @@ test "the ending's three buttons show, and so does the game once a guest has tur
   expect tab.has_text(css(".tally"), "with no help")
   for (width, height) in [(390, 844), (844, 390), (667, 375)] {
     tab.resize(width, height)
-    expect_ending_shows(tab, width, height)
+    expect_room_for_three_buttons(tab, width, height)
   }
 
   tab.tap("One more guest")
   expect tab.has_text(css(".narration:not(.wordy)"), "has turned up uninvited.")
   for (width, height) in [(844, 390), (667, 375)] {
     tab.resize(width, height)
-    expect_no_need_to_scroll(tab, width, height)
+    expect_phone_is_playable(tab, width, height)
   }
 }
 
@@ -215,21 +142,11 @@ test "a phone's keyboard wins dinner 2, lets one more guest in, and starts the w
   wait_for(tab, "Delivered!")
   for _ in 0..3 { tab.press("tab") }
   expect tab.is_focused("One more guest")
-  expect_ending_shows(tab, width, height)
+  expect_room_for_three_buttons(tab, width, height)
   tab.press("enter")
   for line in ["has turned up uninvited.", "Lady Drone whispers to"] {
     expect tab.has_text(css(".narration"), line) and not tab.overflows_horizontally(css("html"))
-    if width > height { expect_no_need_to_scroll(tab, width, height) }
+    if width > height { expect_phone_is_playable(tab, width, height) }
     tab.press("space")
   }
-}
-
-test "replaying from the chain, which is below the game, brings the game back" {
-  set_time_limit(120s)
-  tab = open_phone("/", 667, 375)
-  butler.let_pass(tab)
-  wait_for(tab, "Not quite")
-  tab.scroll_by(css(".stage"), 0.0, each(170.0, 400.0))
-  tab.tap("Replay from Captain Brine")
-  expect_game_shows(tab, 667, 375)
 }

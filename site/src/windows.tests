@@ -1,35 +1,28 @@
 // Every window from 667 by 375 up shows the whole game, with no scrolling.
-import test_tabs { BoundingBox, BrowserTab, becomes_true, css }
-import ./helpers/butler { open }
+import test_tabs { BrowserTab, becomes_true, css }
+import ./helpers/butler { follow_dinner, open, open_phone }
+import ./helpers/sight { Showing, expect_no_need_to_scroll, is_inside, window_box }
 import ./occasion { Occasion }
-import ./sideways {
-  expect_game_is_legible, expect_picture_is_legible, follow_dinner, is_inside, open_phone,
-}
 
 with test_tabs
 
-fn expect_all_shows(tab: BrowserTab, width: Int, height: Int) {
-  window = BoundingBox { x: 0.0, y: 0.0, width: F64(width), height: F64(height) }
-  (page, frame) = (tab.bounding_box(css(".app")), tab.bounding_box(css(".table")))
-  expect page.y == 0.0 and not tab.overflows_horizontally(css("html"))
-  boxes = tab.bounding_boxes(css(".target, .stage, .ribbon, .verdict, .deck button"))
-  expect boxes.all(box => is_inside(box, window) and is_inside(box, frame))
-  if tab.is_visible("Try again") {
-    expect_picture_is_legible(tab)
-  } else {
-    expect_game_is_legible(tab, width, height)
-  }
-
-  // Where the cards are beside the game, the page has nowhere to scroll to.
-  is_beside = tab.bounding_box(css("aside")).x >= frame.x + frame.width
+// Where the cards are beside the game, the page has nowhere to scroll to.
+fn expect_cards_in_place(tab: BrowserTab, width: Int, height: Int) {
+  game = tab.bounding_box(css(".table"))
+  is_beside = tab.bounding_box(css("aside")).x >= game.x + game.width
   expect is_beside == (width >= if height < 480 { 992 } else { 896 })
-  if is_beside { expect is_inside(page, window) }
+  if is_beside {
+    expect is_inside(tab.bounding_box(css(".app")), window_box(width, height))
+  }
 }
 
-fn expect_all_shows_in(tab: BrowserTab, windows: [(Int, Int)]) {
+fn try_windows(tab: BrowserTab, windows: [(Int, Int)]) {
+  is_over = tab.is_visible("Try again")
+  showing: Showing = if is_over { :ending(tab.count(css(".choices button"))) } else { :turn }
   for (width, height) in windows {
     tab.resize(width, height)
-    expect_all_shows(tab, width, height)
+    expect_no_need_to_scroll(tab, width, height, showing: showing)
+    expect_cards_in_place(tab, width, height)
   }
 }
 
@@ -44,7 +37,7 @@ test "a low window shows the whole of a long dinner, and its ending" {
   tab.type("Tempo", tempo)
   follow_dinner(
     tab,
-    () => expect_all_shows_in(tab, windows),
+    () => try_windows(tab, windows),
     () => {
       if tempo == "By hand" and solution[tab.count(css(".past"))] is some(beat) {
         butler.cough_on(tab, beat)
@@ -55,13 +48,13 @@ test "a low window shows the whole of a long dinner, and its ending" {
   )
 
   expect tab.is_visible(if tempo == "By hand" { "Delivered!" } else { "Not quite" })
-  expect_all_shows_in(tab, windows)
+  try_windows(tab, windows)
 }
 
 // The layout changes with the window's size, so these fall on both sides of each change.
-fn expect_all_shows_everywhere(tab: BrowserTab) {
+fn try_every_layout(tab: BrowserTab) {
   for width in [667, 895, 896, 991, 992, 1280, 1920] {
-    expect_all_shows_in(tab, [375, 479, 480, 560, 639, 640, 800].map(height => (width, height)))
+    try_windows(tab, [375, 479, 480, 560, 639, 640, 800].map(height => (width, height)))
   }
 }
 
@@ -76,13 +69,21 @@ test "a window of any shape has room for the longest narration and the longest e
   tab = if each(false, true) { open_phone(address, 667, 375) } else { open(address) }
   tab.set_reduced_motion(true)
   tab.type("Tempo", "By hand")
-  expect_all_shows_everywhere(tab)
+  try_every_layout(tab)
   for cough in coughs {
     if cough is some(beat) { butler.cough_on(tab, beat) } else { butler.let_pass(tab) }
   }
 
   expect becomes_true(30s, () => tab.has_text(css(".narration"), "“"))
-  expect_all_shows_everywhere(tab)
+  try_every_layout(tab)
   butler.wait_for(tab, "Try again")
-  expect_all_shows_everywhere(tab)
+  try_every_layout(tab)
+}
+
+test "the longest message fits a small phone" {
+  set_time_limit(120s)
+  tab = open("/?dinner=4")
+  tab.resize(340, 700)
+  expect not tab.overflows_horizontally(css("html"))
+  expect not tab.overflows_horizontally(css(".ribbon"))
 }

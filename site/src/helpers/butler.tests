@@ -1,5 +1,5 @@
 // Steps for page tests, which play by watching the page as a person would.
-import test_tabs { BrowserTab, css, open_tab, wait }
+import test_tabs { BrowserTab, css, open_blank_tab, open_tab, wait }
 
 pub const boat_table = "/?say=take+my+coat&guests=brine&target=take+my+boat"
 pub const goat_table = "/?say=take+my+coat&guests=furrow&target=take+my+goat"
@@ -14,6 +14,17 @@ pub fn open(address: Str) -> BrowserTab {
   tab = open_tab(address)
   tab.store(:local, "preferences", `{"is_muted": true}`)
   tab.set_frame_rate(10)
+  tab
+}
+
+pub fn open_phone(address: Str, width: Int, height: Int) -> BrowserTab {
+  tab = open_blank_tab()
+  tab.add_touch_screen()
+  tab.resize(width, height)
+  tab.set_reduced_motion(true)
+  tab.store(:local, "preferences", `{"is_muted": true}`)
+  tab.visit(address)
+  tab.set_frame_rate(4)
   tab
 }
 
@@ -86,6 +97,21 @@ pub fn follow_hints(tab: BrowserTab) {
   }
 
   wait_for(tab, "Try again")
+}
+
+// Calls `look` whenever the narration changes, and `take_turn` for each guest, until the message is
+// back with the host.
+pub fn follow_dinner(tab: BrowserTab, look: fn(), take_turn: fn()) {
+  var seen = List<Text>()
+  for _ in 0..200 {
+    line = tab.texts(css(".narration"))
+    if line.is_empty() { break }
+    if line != seen { look() }
+    seen = line
+    if tab.is_visible("Start the whisper") { take_turn() } else { wait(600ms) }
+  }
+
+  expect tab.is_visible("Try again")
 }
 
 // Wins the boat table, the goat table or dinner 1.

@@ -1,5 +1,6 @@
 import test_tabs { BrowserTab, css, wait }
 import ../helpers/butler { let_pass, open, wait_for }
+import ../helpers/sight { is_inside }
 
 // The colors of the coats at the two ends of the letters' flight.
 fn coats(tab: BrowserTab) -> List<Text?> {
@@ -36,10 +37,7 @@ fn expect_no_writing_is_cropped(tab: BrowserTab) {
     for height in [320, 600, 1400] {
       tab.resize(width, height)
       frame = tab.bounding_box(css(".stage"))
-      for box in tab.bounding_boxes(css(".stage text")) {
-        expect frame.x <= box.x and box.x + box.width <= frame.x + frame.width
-        expect frame.y <= box.y and box.y + box.height <= frame.y + frame.height
-      }
+      expect tab.bounding_boxes(css(".stage text")).all(box => is_inside(box, frame))
     }
   }
 }
