@@ -1,8 +1,11 @@
 // A button that opens or replays a dinner brings it into sight, however far the page had been
 // scrolled.
-import test_tabs { BrowserTab, css, wait }
+import test_tabs { BrowserTab, css, role, wait }
 import ./helpers/butler { boot_table, open_phone }
-import ./helpers/sight { expect_finger_sized, expect_game_in_sight, expect_legible }
+import ./helpers/sight {
+  expect_finger_sized, expect_game_in_sight, expect_legible, is_inside, window_box,
+}
+import ./helpers/ways { Way, store_tables_to_pick }
 
 with test_tabs
 
@@ -28,38 +31,31 @@ test "sitting down to a changed table brings the game back from the end of the c
   expect tab.is_visible("Cough!")
 }
 
-// Every button that opens a dinner, and the one that has to be pressed before it.
-table Way        | before: Str?        | button: Str {
-  next_dinner    | none                | "Next dinner"
-  one_more_guest | none                | "One more guest"
-  invitation     | "Dinners"           | ".invitation:nth-child(4)"
-  pot_luck       | "Dinners"           | ".pot-luck button"
-  own_table      | "Dinners"           | ".own-table"
-  sit_down       | "Change this table" | ".laying footer button"
-}
-
 test "whichever button opens a dinner, it's in sight, even on a phone that has to scroll to it" {
   set_time_limit(120s)
   way = each(Way.all)
   (width, height) = each((667, 375), (390, 844), (320, 568))
   tab = open_phone(boot_table, width, height)
+  store_tables_to_pick(tab)
+  tab.reload()
   tab.type("Tempo", "By hand")
-  if way.before is none {
+  if way.needs_a_win {
     for beat in [8, 10] { butler.cough_on(tab, beat) }
     butler.wait_for(tab, "Delivered!")
   }
 
   // The keyboard can press a button that has been scrolled away.
-  tab.focus(way.before else way.button)
+  tab.focus(way.first_button)
   scroll_to_the_end(tab)
   tab.press("enter")
-  if way.before is not none {
-    wait(200ms)
-    tab.tap(css(way.button))
-  }
-
+  way.finish(tab, target => tab.tap(target))
   wait(500ms)
-  expect_game_in_sight(tab, width, height)
+  if way == :spoiled_table {
+    // Its notice comes first, and may push the game down.
+    expect is_inside(tab.bounding_box(role(:alert)), window_box(width, height))
+  } else {
+    expect_game_in_sight(tab, width, height)
+  }
 }
 
 test "replaying from the chain, which is below the game, brings the game back" {

@@ -1,7 +1,7 @@
 // Back returns to the dinner that one of the game's buttons left.
-import test_tabs { BrowserTab, css, role, wait }
+import test_tabs { BrowserTab, css, role }
 import ./helpers/butler { deliver_by_c, open }
-import ./helpers/saves { SavedTable, store_tables }
+import ./helpers/ways { Way, store_tables_to_pick }
 
 with test_tabs
 
@@ -31,42 +31,17 @@ test "Back doesn't bring a notice back, though a fresh visit does" {
   expect tab.count(role(:alert)) == 1
 }
 
-type Way = next_dinner | one_more_guest | same | other | pot_luck | own | spoiled | newly_laid
-
-fn leave(tab: BrowserTab, way: Way) {
-  if way is not :next_dinner | :one_more_guest { tab.click("Dinners") }
-  match way {
-    :next_dinner => tab.click("Next dinner")
-    :one_more_guest => tab.click("One more guest")
-    :same => tab.click(css(".invitation", showing: "1. A Quiet Supper"))
-    :other => tab.click(css(".invitation", showing: "5. Harvest Home"))
-    :pot_luck => tab.click("Take pot luck")
-    :own => tab.click(css(".own-table", showing: "goat"))
-    :spoiled => tab.click(css(".own-table", showing: "moat"))
-    :newly_laid => {
-      tab.click("Lay your own table")
-      tab.type("The message", "coat")
-      tab.click(css("#invite-sailor"))
-      wait(200ms)
-      tab.type("Word 1, coat", "boat")
-      wait(200ms)
-      tab.click("Sit down")
-    }
-  }
-}
-
 test "whichever button leaves a dinner that has no address, one Back finds it, with no notice" {
   set_time_limit(120s)
+
+  // Only a private dinner can be changed, and that always has an address.
+  way = each(Way.all.filter(way => way != :changed_table))
   tab = open("/?dinner=3")
-
-  // The second of these can't be laid, so its button leads to a notice.
-  tables =
-    ["goat", "moat"].map(target => { SavedTable { message: "coat", guests: ["farmer"], target } })
-
-  store_tables(tab, tables)
+  store_tables_to_pick(tab)
   tab.visit(each("/", "/?dinner=13"))
   deliver_by_c(tab)
-  leave(tab, each(Way.all))
+  tab.click(way.first_button)
+  way.finish(tab, target => tab.click(target))
   tab.reload()
   tab.back()
   expect tab.is_visible("1. A Quiet Supper") and tab.count(role(:alert)) == 0
