@@ -55,15 +55,6 @@ test "there's no coughing over a whisper that's been let pass" {
   wait_for_bubble(tab, "take my coat?")
 }
 
-test "the space bar coughs as it goes down, whichever button has the focus" {
-  tab = open("/")
-  tab.click("Start the whisper")
-  tab.focus(each("Cough!", "Go back"))
-  wait_for_letters(tab, "t")
-  tab.key_down("space")
-  expect in_flight(tab) == "?"
-}
-
 test "the page stands up to random use" {
   set_time_limit(120s)
   tab = open("/?dinner=2")

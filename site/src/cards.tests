@@ -28,8 +28,3 @@ test "a card shows which word won, and which it outranked" {
   wait_for_bubble(tab, "cow")
   expect tab.texts(css(".chosen")) == ["cow"] and tab.texts(css(".outranked")) == ["cat"]
 }
-
-test "an address that names no dinner opens the first" {
-  tab = open(each("/?dinner=0", "/?dinner=13", "/?dinner=soup"))
-  expect tab.is_visible("1. A Quiet Supper")
-}

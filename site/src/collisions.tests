@@ -1,6 +1,8 @@
 // A browser has no lock on its storage, so a tab may save without having seen another's last save.
 import test_tabs { BrowserTab, css }
-import ./helpers/butler { boat_table, cough_on, follow_hints, goat_table, open, stars_in, wait_for }
+import ./helpers/butler {
+  boat_table, cough_on, deliver_by_c, follow_hints, goat_table, open, stars_in, wait_for,
+}
 import ./helpers/saves { SavedTable, listed, store_tables }
 
 with test_tabs
@@ -67,4 +69,21 @@ test "when two wins in the season collide, each dinner keeps its best stars" {
   tab.click("Dinners")
   expect tab.is_visible("{total} of 36 stars")
   expect stars_in(tab, ".invitation:first-child") == "3 of 3 stars"
+}
+
+test "two tabs that open at the same moment both keep their tables, and the stars won there" {
+  boat = open(boat_table)
+
+  // The second tab saves before it has seen what the first did.
+  boat.store(:local, "own-tables", none, is_heard: false)
+  goat = open(goat_table)
+  for tab in [boat, goat] {
+    expect listed(tab).sorted() == ["take my boat: 0 of 3 stars", "take my goat: 0 of 3 stars"]
+  }
+
+  for tab in [boat, goat] { deliver_by_c(tab) }
+  for tab in [boat, goat] {
+    tab.reload()
+    expect listed(tab).sorted() == ["take my boat: 3 of 3 stars", "take my goat: 3 of 3 stars"]
+  }
 }

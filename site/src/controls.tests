@@ -52,13 +52,6 @@ test "going back from the whisper to the host returns to the last guest" {
   expect tab.is_visible(first_turn)
 }
 
-test "after a click on another button, the space bar still starts the whisper" {
-  tab = open("/")
-  tab.click("Hint")
-  tab.press("space")
-  expect tab.is_visible("Cough!")
-}
-
 test "a hint that's asked for too late can still be followed" {
   tab = open("/")
   tab.click("Start the whisper")
@@ -74,16 +67,6 @@ test "the focus isn't left on the slider, which a cough disables" {
   tab.type("Move the letters", "3")
   tab.press("space")
   expect tab.is_focused("Cough!")
-}
-
-test "the button coughs as it goes down, without waiting for the click" {
-  set_time_limit(120s)
-  tab = open("/")
-  tab.click("Start the whisper")
-  butler.wait_for_letters(tab, "t")
-  tab.point_at("Cough!", 20, 20)
-  tab.pointer_down()
-  expect butler.in_flight(tab) == "?"
 }
 
 test "the last letter stays in the air long enough to be coughed over" {

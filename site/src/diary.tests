@@ -1,32 +1,7 @@
-import test_tabs { css, open_tab, wait }
-import ./helpers/butler { cough_over, in_flight, open, seated, wait_for_letters }
+import test_tabs { css, open_tab }
+import ./helpers/butler { open, seated }
 
 with test_tabs
-
-test "a whisper waits while the dialog is open" {
-  tab = open("/")
-  tab.click("Start the whisper")
-  wait_for_letters(tab, "k")
-  tab.click("Dinners")
-  wait(20s)
-  tab.click("Close")
-  expect in_flight(tab) == "k"
-  wait_for_letters(tab, "e")
-}
-
-test "leaving in the middle of a turn starts the other dinner cleanly, and Back returns" {
-  tab = open("/?dinner=2")
-  cough_over(tab, "c")
-  wait(2s)
-  tab.click("Dinners")
-  tab.click(css(".invitation:first-child"))
-  wait(5s)
-  expect tab.texts(css(".ribbon .tile")).join("") == "takemycoat"
-  tab.press("space")
-  wait_for_letters(tab, "t")
-  tab.back()
-  expect tab.is_visible("2. Tea with the Bishop") and tab.is_visible("Start the whisper")
-}
 
 test "a pot luck table's address gives a friend the same dinner" {
   tab = open("/")

@@ -80,23 +80,6 @@ test "two tabs that play at once keep each other's tables and stars" {
   }
 }
 
-test "two tabs that open at the same moment both keep their tables, and the stars won there" {
-  boat = open(boat_table)
-
-  // The second tab saves before it has seen what the first did.
-  boat.store(:local, "own-tables", none, is_heard: false)
-  goat = open(goat_table)
-  for tab in [boat, goat] {
-    expect listed(tab).sorted() == ["take my boat: 0 of 3 stars", "take my goat: 0 of 3 stars"]
-  }
-
-  for tab in [boat, goat] { deliver_by_c(tab) }
-  for tab in [boat, goat] {
-    tab.reload()
-    expect listed(tab).sorted() == ["take my boat: 3 of 3 stars", "take my goat: 3 of 3 stars"]
-  }
-}
-
 test "a win puts a table first if another tab has pushed it off, and a miss doesn't" {
   set_time_limit(120s)
   tab = open(boat_table)

@@ -1,7 +1,7 @@
-// The game's keys work wherever the focus is. These tests find the controls by tabbing through the
-// page, so they cover any that's added later.
+// The game's keys work wherever the focus is. The first two tests find the controls by tabbing
+// through the page, so they cover any that's added later.
 import test_tabs { BrowserTab, css }
-import ./helpers/butler { in_flight, open }
+import ./helpers/butler { in_flight, open, wait_for_letters }
 
 with test_tabs
 
@@ -62,4 +62,27 @@ test "during a whisper, each key works from every control" {
   )
 
   try_from_each_control(key, outcome, true)
+}
+
+test "the space bar coughs as it goes down, whichever button has the focus" {
+  tab = open("/")
+  tab.click("Start the whisper")
+  tab.focus(each("Cough!", "Go back"))
+  wait_for_letters(tab, "t")
+  tab.key_down("space")
+  expect in_flight(tab) == "?"
+}
+
+test "after a click on another button, the space bar still starts the whisper" {
+  tab = open("/")
+  tab.click("Hint")
+  tab.press("space")
+  expect tab.is_visible("Cough!")
+}
+
+test "the space bar starts the whisper from the tempo menu or the slider" {
+  tab = open("/")
+  tab.type("Tempo", "By hand")
+  tab.press_in(each("Tempo", "Move the letters"), "space")
+  expect in_flight(tab) == "t"
 }

@@ -1,5 +1,5 @@
 import test_tabs { BrowserTab, css, role }
-import ./helpers/butler { in_flight, open }
+import ./helpers/butler { in_flight, open, pick_dinner }
 import ./helpers/saves { store_results }
 
 with test_tabs
@@ -7,10 +7,20 @@ with test_tabs
 const warning =
   "That address isn't a dinner we know. Dinners go from 1 to 12, and tables from 1 to 999."
 
+const mistyped: List<Text> = [
+  "/?table=1000",
+  "/?table=0",
+  "/?dinner=0",
+  "/?dinner=13",
+  "/?dinner=x",
+  "/?dinner=soup",
+  "/?dinner=99&table=4",
+]
+
 fn has_notice(tab: BrowserTab) -> Bool { tab.texts(role(:alert)) == [warning] }
 
 test "a mistyped address says so, and dismissing that leaves the dinner where it was" {
-  tab = open(each("/?table=1000", "/?table=0", "/?dinner=13", "/?dinner=x", "/?dinner=99&table=4"))
+  tab = open(each(mistyped))
   expect tab.is_visible("1. A Quiet Supper") and has_notice(tab)
   tab.type("Tempo", "By hand")
   tab.type("Move the letters", "8")
@@ -20,15 +30,18 @@ test "a mistyped address says so, and dismissing that leaves the dinner where it
   butler.wait_for_bubble(tab, "boat")
 }
 
-test "picking any dinner takes the notice away, and Back doesn't bring it back" {
-  tab = open(each("/?table=1000", "/?table=0", "/?dinner=13", "/?dinner=x", "/?dinner=99&table=4"))
-  title = each("1. A Quiet Supper", "2. Tea with the Bishop")
+test "picking any dinner takes the notice away, and a fresh visit brings it back, but Back doesn't" {
+  address = each(mistyped)
+  title = each("1. A Quiet Supper", "2. Tea with the Bishop", "5. Harvest Home")
+  tab = open(address)
+  expect tab.is_visible("1. A Quiet Supper") and has_notice(tab)
   if each(false, true) { tab.click("Dismiss") }
-  tab.click("Dinners")
-  tab.click(css(".invitation", showing: title))
-  expect tab.is_visible(title) and not has_notice(tab)
+  pick_dinner(tab, title)
+  expect tab.is_visible(title) and tab.count(role(:alert)) == 0
   tab.back()
-  expect tab.is_visible("1. A Quiet Supper") and not has_notice(tab)
+  expect tab.is_visible("1. A Quiet Supper") and tab.count(role(:alert)) == 0
+  tab.visit(address)
+  expect has_notice(tab)
 }
 
 test "there's no notice at an address that names a real dinner, or none at all" {

@@ -1,8 +1,21 @@
 // The dinner stands still while a dialog is open.
 import test_tabs { BrowserTab, css, wait }
-import ./helpers/butler { cough_over, narration, open, wait_for, wait_for_bubble }
+import ./helpers/butler {
+  cough_over, in_flight, narration, open, wait_for, wait_for_bubble, wait_for_letters,
+}
 
 with test_tabs
+
+test "a whisper waits while the dialog is open" {
+  tab = open("/")
+  tab.click("Start the whisper")
+  wait_for_letters(tab, "k")
+  tab.click("Dinners")
+  wait(20s)
+  tab.click("Close")
+  expect in_flight(tab) == "k"
+  wait_for_letters(tab, "e")
+}
 
 test "a guest's frown and verdict wait for the dialogs to close" {
   tab = open("/?dinner=2")
@@ -71,6 +84,26 @@ test "a frown or a verdict stays for at least the time that it had left" {
   tab.click("Close")
   wait(100ms * (tenths - shown - 1))
   expect tab.texts(css(".bubble")) == [bubble]
+}
+
+test "the space bar doesn't cough from behind a dialog" {
+  tab = open("/")
+  tab.click("Start the whisper")
+  wait_for_letters(tab, "k")
+  tab.click(each("Dinners", "How to play"))
+  tab.press("space")
+  expect in_flight(tab) == "k"
+}
+
+test "the game's keys do nothing until the help is closed" {
+  tab = open("/")
+  tab.click("How to play")
+  expect tab.is_visible("A butler's duties")
+  tab.press("p")
+  tab.press("escape")
+  expect not tab.is_visible("A butler's duties") and tab.is_visible("Start the whisper")
+  tab.press("space")
+  expect tab.is_visible("Cough!")
 }
 
 test "no key reaches the dinner from behind a dialog, wherever Tab has taken the focus" {

@@ -1,5 +1,5 @@
 import test_tabs { BrowserTab, css, wait }
-import ./helpers/butler { in_flight, open, wait_for, wait_for_letters }
+import ./helpers/butler { in_flight, open, wait_for }
 import ./model
 import ./guests
 
@@ -94,13 +94,4 @@ test "the bubble, the card, the next whisper and the chain all have what the slo
 
   wait_for(tab, "How it went round")
   expect tab.texts(css(".chain li")) == links + ["Lady Drone got back {said}"]
-}
-
-test "the space bar doesn't cough from behind a dialog" {
-  tab = open("/")
-  tab.click("Start the whisper")
-  wait_for_letters(tab, "k")
-  tab.click(each("Dinners", "How to play"))
-  tab.press("space")
-  expect in_flight(tab) == "k"
 }

@@ -52,13 +52,6 @@ test "straight after choosing By hand, an arrow key moves the letters and not th
   expect tab.value("Tempo") == "by_hand" and in_flight(tab) == "t"
 }
 
-test "the space bar starts the whisper from the tempo menu or the slider" {
-  tab = open("/")
-  tab.type("Tempo", "By hand")
-  tab.press_in(each("Tempo", "Move the letters"), "space")
-  expect in_flight(tab) == "t"
-}
-
 test "the up and down keys still work the tempo menu" {
   tab = open("/")
   tab.press_in("Tempo", "up")

@@ -89,3 +89,13 @@ test "a press that began too soon does nothing, even if it's held until other le
   tab.click("Cough!")
   expect has_coughed(tab)
 }
+
+test "the button coughs as it goes down, without waiting for the click" {
+  set_time_limit(120s)
+  tab = open("/")
+  tab.click("Start the whisper")
+  butler.wait_for_letters(tab, "t")
+  tab.point_at("Cough!", 20, 20)
+  tab.pointer_down()
+  expect in_flight(tab) == "?"
+}

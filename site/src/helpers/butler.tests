@@ -55,6 +55,11 @@ pub fn wait_for_letters(tab: BrowserTab, letters: Str) {
 
 pub fn wait_for(tab: BrowserTab, text: Str) { watch_until(() => tab.is_visible(text)) }
 
+pub fn pick_dinner(tab: BrowserTab, title: Str) {
+  tab.click("Dinners")
+  tab.click(css(".invitation", showing: title))
+}
+
 // Starts a whisper, and coughs as soon as just these letters are in the air.
 pub fn cough_over(tab: BrowserTab, letters: Str) {
   wait_for(tab, "Start the whisper")
