@@ -1,5 +1,6 @@
-import test_tabs { css }
+import test_tabs { css, wait }
 import ./helpers/butler { cough_over, open, seated, wait_for, wait_for_bubble }
+import ./helpers/sight { is_inside, is_scrolled, window_box }
 
 with test_tabs
 
@@ -27,4 +28,28 @@ test "a card shows which word won, and which it outranked" {
   cough_over(tab, "ar")
   wait_for_bubble(tab, "cow")
   expect tab.texts(css(".chosen")) == ["cow"] and tab.texts(css(".outranked")) == ["cat"]
+}
+
+test "the listener's card is scrolled to if it's beside the game, and goes first if it's below" {
+  set_time_limit(240s)
+  (width, height, is_beside) =
+    each((1093, 500, true), (1000, 470, true), (960, 400, false), (390, 844, false))
+  tab = open("/?dinner=12")
+  tab.resize(width, height)
+  tab.set_reduced_motion(true)
+  tab.set_frame_rate(4)
+  for _ in 0..5 {
+    tab.press("p")
+    wait_for(tab, "Start the whisper")
+  }
+
+  wait(500ms)
+  expect not is_scrolled(tab) and tab.texts(css("#current-card h3")) == ["Bishop Pew"]
+  cards = tab.bounding_boxes(css(".place-card"))
+  from_the_top = [0, 1, 2, 3, 4, 5].sorted_by(seat => cards[seat].y.to_int_clamped(-9999, 9999))
+  if is_beside {
+    expect from_the_top == [0, 1, 2, 3, 4, 5] and is_inside(cards[5], window_box(width, height))
+  } else {
+    expect from_the_top == [5, 0, 1, 2, 3, 4]
+  }
 }

@@ -3,7 +3,7 @@ import ./helpers/butler {
   boat_table, boot_table, deliver_by_c, goat_table, deliver_boot, follow_hints, let_pass, open,
   pea_table, wait_for,
 }
-import ./helpers/saves { SavedTable, listed, store_tables }
+import ./helpers/saves { SavedTable, listed, save_warning, store_tables }
 
 with test_tabs
 
@@ -68,6 +68,14 @@ test "picking a table opens it and moves it to the top, and so does Back" {
   expect listed(tab) == ["hog pea: 0 of 3 stars", "take my boot: 0 of 3 stars"]
 }
 
+test "picking the table that's being played puts it first again" {
+  tab = open(boot_table)
+  _ = open(pea_table)
+  tab.click("Dinners")
+  tab.click(css(".own-table", showing: "take my boot"))
+  expect listed(tab) == ["take my boot: 0 of 3 stars", "hog pea: 0 of 3 stars"]
+}
+
 test "two tabs that play at once keep each other's tables and stars" {
   tab = open(boot_table)
   other = open_tab(pea_table)
@@ -120,15 +128,14 @@ test "an open tab doesn't bring back what the player has cleared, until they win
 
 test "each win that can't be saved brings a warning, and the next one that can is saved" {
   set_time_limit(120s)
-  warning = "Your changes couldn't be saved on this device."
   tab = open("/")
   tab.set_storage_full(true)
   tab.visit(boat_table)
   for _ in 0..2 {
     tab.click("Dismiss")
-    expect not tab.is_visible(warning)
+    expect not tab.is_visible(save_warning)
     deliver_by_c(tab)
-    expect tab.is_visible(warning)
+    expect tab.is_visible(save_warning)
     tab.click("Try again")
   }
 
@@ -152,6 +159,34 @@ test "tabs stop saving once their books are merged" (
 ) {
   book = merged(book_of(theirs), book_of(ours))
   expect merged(book, book_of(ours)) == book and merged(book, book_of(theirs)) == book
+}
+
+test "tables that were saved with no sitting keep their order and stars, in both tabs" {
+  tables = [("my", 1), ("his", 3), ("her", 2)].map(((whose, stars)) => {
+    SavedTable { message: "{whose} coat", guests: ["sailor"], target: "{whose} boat", stars }
+  })
+
+  tab = open("/?dinner=2")
+  store_tables(tab, tables)
+  tab.visit("/")
+  expect listed(tab)
+    == ["my boat: 1 of 3 stars", "his boat: 3 of 3 stars", "her boat: 2 of 3 stars"]
+  other = open("/?say=her+coat&guests=brine&target=her+boat")
+  for each_tab in [tab, other] {
+    expect listed(each_tab)
+      == ["her boat: 2 of 3 stars", "my boat: 1 of 3 stars", "his boat: 3 of 3 stars"]
+  }
+}
+
+test "a list that can't be read counts as empty, with no notice, and the next win is kept" {
+  tab = open("/")
+  tab.store(:local, "own-tables", "not json")
+  tab.visit(boat_table)
+  expect tab.count(role(:alert)) == 0 and not tab.is_visible("Dismiss")
+  expect listed(tab) == ["take my boat: 0 of 3 stars"]
+  deliver_by_c(tab)
+  tab.reload()
+  expect listed(tab) == ["take my boat: 3 of 3 stars"]
 }
 
 test "a saved table that can't be delivered doesn't open" {

@@ -16,6 +16,14 @@ test "Back finds the first dinner after a reload, though a fresh visit opens the
   expect tab.is_visible("2. Tea with the Bishop")
 }
 
+test "Forward returns to the dinner that was picked from a mistyped address" {
+  tab = open("/?dinner=13")
+  pick_dinner(tab, "5. Harvest Home")
+  tab.back()
+  tab.forward()
+  expect tab.is_visible("5. Harvest Home") and tab.address() == "/?dinner=5"
+}
+
 test "whichever button leaves a dinner that has no address, one Back finds it, with no notice" {
   set_time_limit(120s)
 

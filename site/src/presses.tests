@@ -38,6 +38,22 @@ test "there's no wait once the letters have been moved, and none for the space b
   wait_for_bubble(tab, "wake")
 }
 
+test "there's no wait after the letters are moved and moved back, or the turn is started again" {
+  tab = open_at_tempo("By hand")
+  tab.click("Start the whisper")
+  for key in each(["right", "left"], ["b", "space"], ["h", "space"]) { tab.press(key) }
+  tab.click("Cough!")
+  expect has_coughed(tab)
+}
+
+test "an arrow that can't move the letters doesn't end the wait" {
+  tab = open_at_tempo("By hand")
+  tab.click("Start the whisper")
+  tab.press("left")
+  tab.click("Cough!")
+  expect not has_coughed(tab)
+}
+
 type Means = mouse | finger | space | enter
 
 fn press(tab: BrowserTab, means: Means, held_for: Duration) {

@@ -1,5 +1,6 @@
 import test_tabs { BrowserTab, css }
 import ./helpers/butler { cough_over, deliver_by_c, let_pass, open, stars_in, wait_for }
+import ./helpers/saves { save_warning, season_total, store_results }
 
 with test_tabs
 
@@ -95,4 +96,41 @@ test "help counts for the whole of a sitting, and a reload begins a new one" {
   deliver_by_c(tab)
   expect stars_in(tab, ".verdict") == "3 of 3 stars"
   expect tab.is_visible("1 cough, with no help. Par is 1.")
+}
+
+test "a visit opens the first dinner that has no star, or the very first once they all have one" {
+  (missing, title, total) = each(
+    (0, "1. A Quiet Supper", "12 of 36 stars"),
+    (9, "9. The Eve of the Derby", "11 of 36 stars"),
+  )
+
+  tab = open("/?dinner=2")
+  store_results(tab, List.filled_by(12, i => i + 1).filter(dinner => dinner != missing), 1)
+  tab.visit("/")
+  expect tab.is_visible(title) and season_total(tab) == total
+}
+
+test "results that can't be read count as none, and the next win is kept" {
+  tab = open("/?dinner=2")
+  tab.store(:local, "best-results", "not json")
+  tab.visit("/")
+  expect tab.is_visible("1. A Quiet Supper") and season_total(tab) == "0 of 36 stars"
+  deliver_by_c(tab)
+  tab.reload()
+  expect season_total(tab) == "3 of 36 stars"
+}
+
+test "wins that can't be saved still count, and only the first brings a warning" {
+  set_time_limit(120s)
+  tab = open("/?dinner=1")
+  tab.type("Tempo", "By hand")
+  tab.set_storage_full(true)
+  butler.cough_on(tab, 8)
+  wait_for(tab, "Delivered!")
+  expect tab.is_visible(save_warning)
+  tab.click("Dismiss")
+  tab.click("Next dinner")
+  for beat in [11, 14] { butler.cough_on(tab, beat) }
+  wait_for(tab, "Delivered!")
+  expect not tab.is_visible(save_warning) and season_total(tab) == "6 of 36 stars"
 }

@@ -1,6 +1,9 @@
 import test_tabs { css, open_tab, wait }
-import ./helpers/butler { boot_table, deliver_boot, largest_table, open, pea_table, seated }
+import ./helpers/butler {
+  boot_table, deliver_boot, largest_table, open, open_phone, pea_table, seated,
+}
 import ./helpers/host { choose, offered, summary }
+import ./helpers/sight
 
 with test_tabs
 
@@ -27,6 +30,24 @@ test "Space starts the whisper after a copy, and another table hasn't been copie
   tab.click("Dinners")
   tab.click(css(".own-table", showing: "hog pea"))
   expect tab.is_visible("Copy link") and not tab.is_visible("Link copied.")
+}
+
+test "a copy leaves the page and the focus where they are, if the buttons are below the game" {
+  set_time_limit(120s)
+  tab = open_phone(boot_table, 667, 375)
+  tab.scroll_by(css(".stage"), 0.0, 300.0)
+  before = tab.bounding_box("Copy link")
+  tab.tap("Copy link")
+  wait(500ms)
+  expect tab.is_visible("Link copied.") and tab.is_focused("Copy link")
+  expect sight.is_scrolled(tab) and tab.bounding_box("Copy link") == before
+}
+
+test "a copy hands the focus back to the big button, if that's beside it" {
+  tab = open(boot_table)
+  tab.resize(1093, 500)
+  tab.click("Copy link")
+  expect tab.is_visible("Link copied.") and tab.is_focused("Start the whisper")
 }
 
 test "only a private dinner has these buttons" {
@@ -71,6 +92,20 @@ test "changing a table starts from that table, and closing the dialog leaves it 
   tab.click("Sit down")
   expect tab.texts(css(".goal q")) == ["take my coat", "take my goat"]
   expect tab.is_visible("Par: 1 cough")
+}
+
+test "a click outside the dialog drops the draft" {
+  set_time_limit(120s)
+  tab = open(boot_table)
+  tab.click("Change this table")
+  tab.type("The message", "hot tea")
+  tab.point_at(css("dialog"), -100, 100)
+  tab.pointer_down()
+  tab.pointer_up()
+  expect tab.count(css("dialog")) == 0 and tab.texts(css(".target")) == ["take my boot"]
+  tab.click("Change this table")
+  wait(200ms)
+  expect tab.value("The message") == "take my coat" and summary(tab) == "take my boot Par: 2 coughs"
 }
 
 test "the largest table's five menus are filled in" {

@@ -24,6 +24,16 @@ pub fn store_results(tab: BrowserTab, dinners: [Int], stars: Int) {
   tab.store(:local, "best-results", "[{results.join(",")}]")
 }
 
+pub const save_warning = "Your changes couldn't be saved on this device."
+
+// The season's total, as in "3 of 36 stars".
+pub fn season_total(tab: BrowserTab) -> Text {
+  tab.click("Dinners")
+  total = tab.texts(css(".diary header p")).join("")
+  tab.click("Close")
+  total
+}
+
 // Each of "Your tables", as its target and its stars.
 pub fn listed(tab: BrowserTab) -> List<Text> {
   tab.click("Dinners")
