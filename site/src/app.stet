@@ -2,6 +2,7 @@
 import router
 import site
 import widgets/shortcuts
+import ./address
 import ./cards { Cards }
 import ./chain { Chain }
 import ./controls { Controls }
@@ -24,7 +25,7 @@ with Copier = BrowserCopier {}
 claim never uses Round.cough_on except [play.cough]
 
 // Nor does any move to a new address without seeing that Back can find the dinner that it leaves.
-claim never uses router.push except [play.leave_for]
+claim never uses router.push except [address.leave_for]
 
 view Page() {
   var listener = shortcuts.Listener()

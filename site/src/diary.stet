@@ -7,10 +7,11 @@ import ./progress { Stars }
 import ./scene/costumes
 import ./scene/figure { Cameo }
 import ./season
+import ./sitting
 
 pub view Diary(on.close, on.lay) {
   fn choose(chosen: Occasion) {
-    play.attend(chosen)
+    sitting.attend(chosen)
     on.close()
   }
 
@@ -58,7 +59,7 @@ view OwnTables(on.choose) {
         class="plain own-table"
         aria-current={if play.occasion is :private(laid) and laid.plan() == entry.plan { "true" }}
         on.click={
-          play.attend_again(entry.plan)
+          sitting.attend_again(entry.plan)
           on.choose()
         }
       >

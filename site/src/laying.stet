@@ -4,9 +4,9 @@ import widgets/dialog
 import ./draft { Draft }
 import ./menus
 import ./party { Party }
-import ./play
 import ./private_dinner { Fault, Plan, PrivateDinner }
 import ./seating { Seating }
+import ./sitting
 
 type Verdict = laid(PrivateDinner) | refused(Fault)
 
@@ -36,7 +36,7 @@ pub view Laying(start: Draft, on.close) {
 
   fn sit_down() {
     some(:laid(laid)) = @verdict else return
-    play.attend(:private(laid))
+    sitting.attend(:private(laid))
     on.close()
   }
 

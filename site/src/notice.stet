@@ -1,11 +1,11 @@
 // Tells the player that the page's address didn't lead to the dinner that they're looking at.
+import ./address
 import ./controls
-import ./play
 import ./pot_luck
 import ./season
 
 pub fn text() -> Text? {
-  match play.destination {
+  match address.destination {
     :named(_) | :unnamed => none
     :unknown => "That address isn't a dinner we know. "
       + "Dinners go from 1 to {season.invitations.size}, and tables from 1 to {pot_luck.table_count}."

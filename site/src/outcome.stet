@@ -4,12 +4,13 @@ import ./phrase
 import ./play
 import ./progress { Stars }
 import ./routes
+import ./sitting
 import ./uninvited
 
 pub view Outcome() {
   live is_delivered = play.round.is_delivered()
   live coughs = routes.cough_count(play.round.done).with_noun("cough", "coughs")
-  live help = if play.was_helped { "help" } else { "no help" }
+  live help = if play.had_help_before_ending { "help" } else { "no help" }
 
   if @is_delivered and play.occasion is :private(laid) {
     <progress.SecondTry plan={laid.plan()} stars={play.stars}/>
@@ -36,7 +37,7 @@ pub view Outcome() {
         <button
           class="primary"
           on.click={
-            play.attend(play.occasion.next())
+            sitting.attend(play.occasion.next())
             controls.refocus()
           }
         >
@@ -55,7 +56,7 @@ pub view Outcome() {
       if @is_delivered and uninvited.has_room(play.party) {
         <button
           on.click={
-            play.admit_one_more()
+            sitting.admit_one_more()
             controls.refocus()
           }
         >

@@ -1,18 +1,14 @@
 // The dinner that's being played, and the clock that carries its whisper round the table.
-import random
-import router
+import ./address
 import ./frames
 import ./guests { Guest }
-import ./occasion { Occasion, Query }
+import ./occasion { Occasion }
 import ./people
 import ./phrase
 import ./preferences
-import ./private_dinner { Plan, PrivateDinner }
-import ./progress
 import ./round { Hint, Round }
 import ./sound
 import ./tiles
-import ./uninvited
 
 // Each guest's turn goes through the first four of these, though they only puzzle over a cough.
 pub type Phase = waiting | whispering | puzzling | decided | over
@@ -24,21 +20,7 @@ const breath = 2.0
 
 const double_click_ms = 500.0
 
-// This is settled when the page opens, so that a win doesn't move the player on by itself.
-var usual_occasion = Occasion.in_season(progress.first_undelivered())
-
-live query = Query {
-  dinner: router.query("dinner") else "",
-  table_number: router.query("table") else "",
-  say: router.query("say") else "",
-  guests: router.query("guests") else "",
-  target: router.query("target") else "",
-}
-
-pub live destination = @query.destination()
-live asked_for = if @destination is :named(named) { named } else { @usual_occasion }
-
-pub var occasion = @asked_for
+pub var occasion = address.asked_for
 pub var round = Round(@occasion.dinner())
 pub var cards = @round.dinner.cards()
 pub var phase = Phase.waiting
@@ -52,17 +34,17 @@ pub var hint: Hint? = none
 var just_arrived: Guest? = none
 pub live newcomer = if @phase == :waiting { @just_arrived } else { none }
 
-// Whether the player had seen a hint or the answer by the time that the message last got back.
-pub var was_helped = false
+// Whether the player has seen a hint or the answer since they sat down.
+var has_had_help_this_sitting = false
+
+// What that was as the message last got back. The stars go by this, so that looking at the answer
+// afterward doesn't take one away.
+pub var had_help_before_ending = false
 
 // A dialog is open, so every task that moves the dinner on has to wait.
 pub var is_paused = false
 
-var has_had_help = false
 var is_let_pass = false
-
-// A button has opened a dinner. It can't scroll to that itself, since it may be gone by then.
-var should_show_game = false
 
 // The time stamp of the click or tap that started this whisper, until the player moves its letters.
 var start_click: F64? = none
@@ -78,7 +60,7 @@ pub live retold = @round.retold()
 pub live in_the_air = tiles.in_flight(@whisper, @beat)
 pub live holes = tiles.holes(@whisper, @retold)
 
-pub live stars = @round.stars(@was_helped)
+pub live stars = @round.stars(@had_help_before_ending)
 
 pub live has_cough_left = @phase is :waiting | :whispering
   and @round.listener() is not none
@@ -113,82 +95,16 @@ tested claim if @round.cough == @beat {
 // A guest is seen to say just what will go on round the table.
 tested claim if @phase == :decided { @retold == @party.relay(@round.done + [@round.cough]) }
 
-// The dinner that the page opens with doesn't go through `lay_table`.
-task arrive { sign_guest_book() }
-
-// Nor does one that Back or Forward wakes, as it was left, after a visit to another page.
-task come_back {
-  loop {
-    await Window.wait_for(["pagehide"])
-    @just_arrived = none
-    await Window.wait_for(["pageshow"])
-    sign_guest_book()
-  }
-}
-
-task follow_address {
-  restart on @asked_for
-
-  if @asked_for != @occasion { lay_table(@asked_for) }
-}
-
-pub fn attend(chosen: Occasion) {
-  leave_for(chosen.address())
-  lay_table(chosen)
-}
-
-pub fn leave_for(address: Href) {
-  if @destination is :named(_) {
-    router.push(address)
-  } else {
-    // Back has to find this dinner, and after a reload it may no longer be the usual one. If it's
-    // also the one that was picked, pushing its address straight away would add no step to undo.
-    router.replace(@occasion.address())
-    router.push("?")
-    router.replace(address)
-  }
-
-  @should_show_game = true
-}
-
-task show_game {
-  run while @should_show_game
-
-  // A dialog that's closing puts the page back where it was scrolled to, so this waits for that.
-  await next_draw()
-  Window.scroll("html", 0, 0)
-
-  // On the smallest phones, the game only fits once the toolbar has been scrolled away. A notice
-  // has to be seen, so it isn't.
-  if @destination is :named(_) { Window.scroll_into_view("game") }
-  @should_show_game = false
-}
-
-// What's saved may have been edited. If the table can't be laid, its address will say why.
-pub fn attend_again(plan: Plan) {
-  laid = PrivateDinner(plan) catch _ { return leave_for(plan.address()) }
-  attend(:private(laid))
-}
-
-pub fn admit_one_more() {
-  var rng = random.new(Random.bytes(8).load_le64(0))
-  arrival = uninvited.turn_up(@round.dinner, edit rng)
-  attend(:private(arrival.laid))
-  @just_arrived = arrival.newcomer
-}
-
-fn sign_guest_book() {
-  if @occasion is :private(laid) { progress.sit_down_to(laid.plan()) }
-}
-
-fn lay_table(chosen: Occasion) {
+// Starts a dinner afresh. This is for sitting.stet, which also sees to the address and the saving.
+pub fn lay_table(chosen: Occasion) {
   @occasion = chosen
-  sign_guest_book()
-  @has_had_help = false
+  @has_had_help_this_sitting = false
   @round = Round(@occasion.dinner())
   @cards = @round.dinner.cards()
   begin_turn()
 }
+
+pub fn set_newcomer(guest: Guest?) { @just_arrived = guest }
 
 pub fn begin_whisper(clicked_at: F64?) {
   if @phase != :waiting { return }
@@ -228,7 +144,7 @@ pub fn ask_for_hint() {
   note_help()
 }
 
-pub fn note_help() { @has_had_help = true }
+pub fn note_help() { @has_had_help_this_sitting = true }
 
 pub fn set_paused(should_pause: Bool) { @is_paused = should_pause }
 
@@ -274,13 +190,7 @@ task send_letters {
 }
 
 fn finish() {
-  @was_helped = @has_had_help
-  match @occasion {
-    :in_season(number) => progress.record(number, @stars)
-    :pot_luck(_) => {}
-    :private(laid) => progress.record_own(laid.plan(), @stars)
-  }
-
+  @had_help_before_ending = @has_had_help_this_sitting
   @phase = :over
   sound.ending(@round.is_delivered())
 }
