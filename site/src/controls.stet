@@ -21,16 +21,16 @@ pub fn run(command: Command) {
     :let_pass => play.let_pass()
     :go_back => play.go_back()
     :hint => play.ask_for_hint()
-    :earlier => play.move_by_hand(play.beat - 1)
-    :later => play.move_by_hand(play.beat + 1)
+    :earlier => move_letters(play.beat - 1)
+    :later => move_letters(play.beat + 1)
   }
 
   refocus()
 }
 
 // This starts the whisper, and after that it coughs.
-pub fn press_main(clicked_at: F64? = none) {
-  if play.phase == :waiting { play.begin_whisper(clicked_at) } else { play.cough() }
+fn press_main() {
+  if play.phase == :waiting { play.begin_whisper() } else { play.cough() }
   refocus()
 }
 
@@ -50,43 +50,9 @@ pub fn refocus() {
 }
 
 pub view Controls() {
-  live is_waiting = play.phase == :waiting
-
-  // This is settled as the button goes down, so that it doesn't matter how long it's held.
-  var is_press_ignored = false
-
-  fn push_down(event: PointerEvent) {
-    if event.button != 0 { return }
-    @is_press_ignored = play.is_too_soon(event.time_stamp)
-    if not @is_press_ignored { play.cough() }
-  }
-
-  fn click(event: PointerEvent) {
-    // The keyboard's clicks have no count.
-    if event.click_count == 0 {
-      press_main()
-    } else if not replace(edit @is_press_ignored, false) {
-      press_main(clicked_at: event.time_stamp)
-    }
-  }
-
   if preferences.tempo == :by_hand { <Scrubber/> }
   <div class="controls">
-    // A cough can't wait for the click, which only comes when the button is let go. The button is
-    // never truly disabled, since it would then lose the focus between turns.
-    <button
-      id="main-button"
-      class="primary main"
-      class.cough={not @is_waiting}
-      aria-disabled={not @is_waiting and not play.can_cough}
-      on.pointerdown={push_down(event)}
-      on.click={click(event)}
-    >
-      <span>
-        if @is_waiting { "Start the whisper" } else { "Cough!" }
-      </span>
-      <span class="key" aria-hidden="true">"space"</span>
-    </button>
+    <MainButton/>
     <Step command={:let_pass} is_allowed={play.has_cough_left}/>
     <Step command={:go_back} is_allowed={play.can_go_back}/>
     <Step command={:hint} is_allowed={play.has_cough_left}/>
@@ -104,7 +70,7 @@ view Scrubber() {
     max={play.beat_count - 1}
     value={play.beat.clamp(0, play.beat_count - 1)}
     disabled={not play.has_cough_left}
-    on.input={play.move_by_hand(value)}
+    on.input={move_letters(value)}
     on.keydown.space={press_space(event)}
     // The slider has its own use for the arrow keys, so they aren't taken as commands.
     on.keydown={if event.key.starts_with("Arrow") { event.stop_propagation() }}
@@ -113,4 +79,65 @@ view Scrubber() {
 
 view Step(command: Command, is_allowed: Bool) {
   <button disabled={not is_allowed} on.click={run(command)}>{command.label}</button>
+}
+
+// The main button both starts a whisper and coughs, so a double click on it mustn't do both. After
+// the click or tap that starts a whisper, it waits this long before it takes another. Moving the
+// letters by hand ends the wait, and so does starting the turn again.
+const double_click_ms = 500.0
+
+// The time stamp of that click.
+var wait_began: F64? = none
+
+fn is_too_soon(pressed_at: F64) -> Bool {
+  @wait_began is some(clicked_at) and pressed_at - clicked_at <= double_click_ms
+}
+
+fn move_letters(to_beat: Int) {
+  before = play.beat
+  play.move_by_hand(to_beat)
+  if play.beat != before { @wait_began = none }
+}
+
+task end_wait_at_new_turn {
+  run while play.phase == :waiting
+
+  @wait_began = none
+}
+
+view MainButton() {
+  live is_waiting = play.phase == :waiting
+
+  // This is settled as the button goes down, so that it doesn't matter how long it's held.
+  var is_press_ignored = false
+
+  fn push_down(event: PointerEvent) {
+    if event.button != 0 { return }
+    @is_press_ignored = is_too_soon(event.time_stamp)
+    if not @is_press_ignored { play.cough() }
+  }
+
+  fn click(event: PointerEvent) {
+    // The keyboard's clicks have no count. They're never ignored, and start no wait.
+    if event.click_count == 0 { return press_main() }
+    if replace(edit @is_press_ignored, false) { return }
+    if @is_waiting { @wait_began = event.time_stamp }
+    press_main()
+  }
+
+  // A cough can't wait for the click, which only comes when the button is let go. The button is
+  // never truly disabled, since it would then lose the focus between turns.
+  <button
+    id="main-button"
+    class="primary main"
+    class.cough={not @is_waiting}
+    aria-disabled={not @is_waiting and not play.can_cough}
+    on.pointerdown={push_down(event)}
+    on.click={click(event)}
+  >
+    <span>
+      if @is_waiting { "Start the whisper" } else { "Cough!" }
+    </span>
+    <span class="key" aria-hidden="true">"space"</span>
+  </button>
 }

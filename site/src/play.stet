@@ -18,8 +18,6 @@ const hurried_beats_a_second = 14.0
 // The speaker draws breath for this many beats, which is time to get ready for the first letter.
 const breath = 2.0
 
-const double_click_ms = 500.0
-
 pub var occasion = address.asked_for
 pub var round = Round(@occasion.dinner())
 pub var cards = @round.dinner.cards()
@@ -45,9 +43,6 @@ pub var had_help_before_ending = false
 pub var is_paused = false
 
 var is_let_pass = false
-
-// The time stamp of the click or tap that started this whisper, until the player moves its letters.
-var start_click: F64? = none
 
 pub live party = @round.dinner.party
 pub live seat = @round.seat()
@@ -106,24 +101,16 @@ pub fn lay_table(chosen: Occasion) {
 
 pub fn set_newcomer(guest: Guest?) { @just_arrived = guest }
 
-pub fn begin_whisper(clicked_at: F64?) {
+pub fn begin_whisper() {
   if @phase != :waiting { return }
   @phase = :whispering
   move_by_hand(0)
-  @start_click = clicked_at
-}
-
-// Whether a press with this time stamp is the rest of a double click that started the whisper.
-pub fn is_too_soon(pressed_at: F64) -> Bool {
-  @start_click is some(clicked_at) and pressed_at - clicked_at <= double_click_ms
 }
 
 pub fn move_by_hand(to_beat: Int) {
   if not @is_in_hand { return }
   @phase = :whispering
-  reached = to_beat.clamp(0, @beat_count - 1)
-  if reached != @beat { @start_click = none }
-  @clock = F64(reached) + 0.5
+  @clock = F64(to_beat.clamp(0, @beat_count - 1)) + 0.5
 }
 
 pub fn cough() {
@@ -167,7 +154,6 @@ fn begin_turn() {
   @phase = if @round.listener() is none { :whispering } else { :waiting }
   @clock = -breath
   @is_let_pass = false
-  @start_click = none
   @hint = none
   @just_arrived = none
 }
