@@ -1,11 +1,11 @@
 // The page's address: which dinner it asks for, and the history that Back goes through.
 import router
 import ./occasion { Occasion, Query }
-import ./progress
+import ./season_stars
 
 // This opens if the address names no dinner. It's settled when the page opens, so that a win
 // doesn't move the player on by itself.
-var usual_occasion = Occasion.in_season(progress.first_undelivered())
+var usual_occasion = Occasion.in_season(season_stars.first_undelivered())
 
 live query = Query {
   dinner: router.query("dinner") else "",

@@ -9,6 +9,7 @@ import ./controls { Controls }
 import ./narration { Narration }
 import ./notice { Notice }
 import ./outcome { Outcome }
+import ./own_tables { UnsavedWinWarning }
 import ./phrase
 import ./play
 import ./ribbon { Ribbon }
@@ -62,6 +63,7 @@ view Page() {
         if play.phase == :over { <Chain/> } else { <Cards/> }
       </aside>
     </main>
+    <UnsavedWinWarning/>
   </div>
 }
 

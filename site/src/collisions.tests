@@ -1,5 +1,5 @@
 // A browser has no lock on its storage, so a tab may save without having seen another's last save.
-import test_tabs { BrowserTab, css }
+import test_tabs { BrowserTab }
 import ./helpers/butler {
   boat_table, cough_on, deliver_by_c, follow_hints, goat_table, open, stars_in, wait_for,
 }

@@ -2,12 +2,14 @@
 import widgets/dialog
 import ./guests { Guest }
 import ./occasion { Occasion }
+import ./own_tables
 import ./play
-import ./progress { Stars }
 import ./scene/costumes
 import ./scene/figure { Cameo }
 import ./season
+import ./season_stars
 import ./sitting
+import ./stars { Stars }
 
 pub view Diary(on.close, on.lay) {
   fn choose(chosen: Occasion) {
@@ -18,7 +20,7 @@ pub view Diary(on.close, on.lay) {
   <dialog.Dialog class="diary" aria-label="The season" on.close={on.close()}>
     <header>
       <h2>"The season"</h2>
-      <p>"{progress.total_stars} of {3 * season.invitations.size} stars"</p>
+      <p>"{season_stars.total} of {3 * season.invitations.size} stars"</p>
       <button on.click={on.close()}>"Close"</button>
     </header>
     <div class="invitations">
@@ -31,7 +33,7 @@ pub view Diary(on.close, on.lay) {
         >
           <b>{offered.title()}</b>
           <q>{invitation.target}</q>
-          <Company guests={invitation.guests} stars={progress.stars_at(i + 1)}/>
+          <Company guests={invitation.guests} stars={season_stars.best_at(i + 1)}/>
         </button>
       }
     </div>
@@ -48,13 +50,13 @@ pub view Diary(on.close, on.lay) {
 }
 
 view OwnTables(on.choose) {
-  if progress.own_tables.is_empty() {
+  if own_tables.entries.is_empty() {
     <p class="none-yet">"The last twelve private dinners that you sit down to are kept here."</p>
     return
   }
 
   <div class="invitations">
-    for i, entry in progress.own_tables key i {
+    for i, entry in own_tables.entries key i {
       <button
         class="plain own-table"
         aria-current={if play.occasion is :private(laid) and laid.plan() == entry.plan { "true" }}

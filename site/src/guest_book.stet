@@ -1,7 +1,7 @@
 // The private dinners that the player has sat down to, with the latest first.
 import json { Json }
 import ./private_dinner { Plan }
-import ./progress { StarCount }
+import ./round { StarCount }
 
 const most_entries = 12
 

@@ -1,4 +1,4 @@
-import test_tabs { BrowserTab, css, wait }
+import test_tabs { css, wait }
 import ./helpers/butler { boot_table, deliver_boot, open, stars_in }
 import ./helpers/host { choose, invite, offered, open_dialog, seating, summary }
 

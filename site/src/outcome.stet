@@ -2,9 +2,9 @@
 import ./controls
 import ./phrase
 import ./play
-import ./progress { Stars }
 import ./routes
 import ./sitting
+import ./stars { Stars }
 import ./uninvited
 
 pub view Outcome() {
@@ -12,9 +12,6 @@ pub view Outcome() {
   live coughs = routes.cough_count(play.round.done).with_noun("cough", "coughs")
   live help = if play.had_help_before_ending { "help" } else { "no help" }
 
-  if @is_delivered and play.occasion is :private(laid) {
-    <progress.SecondTry plan={laid.plan()} stars={play.stars}/>
-  }
   <div class="outcome">
     // The focus comes here, and not to a button, so that a stray Space can't skip the ending.
     <div class="verdict" tabindex="-1" autofocus>

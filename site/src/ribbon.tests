@@ -1,5 +1,5 @@
 import test_tabs { BrowserTab, css }
-import ./helpers/butler { cough_over, open, wait_for_bubble, wait_for_letters }
+import ./helpers/butler { open, wait_for_bubble, wait_for_letters }
 
 with test_tabs
 

@@ -120,6 +120,8 @@ pub fn Round.is_in_par(self) -> Bool {
   @is_delivered() and routes.cough_count(@done) <= @dinner.par()
 }
 
+pub type StarCount = Int where 0 <= it <= 3
+
 // There's a star for delivering the target, one for doing it in par, and one for doing it unaided.
 pub fn Round.stars(self, was_helped: Bool) -> Int {
   claim result == if @is_delivered() { 1 + Int(@is_in_par()) + Int(not was_helped) } else { 0 }

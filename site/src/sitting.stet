@@ -3,9 +3,10 @@
 import random
 import ./address
 import ./occasion { Occasion }
+import ./own_tables
 import ./play
 import ./private_dinner { Plan, PrivateDinner }
-import ./progress
+import ./season_stars
 import ./uninvited
 import ./viewport
 
@@ -49,7 +50,7 @@ fn begin(chosen: Occasion) {
 // Forward wakes the page as it was left, after a visit to another.
 task sign_guest_book {
   loop {
-    if play.occasion is :private(laid) { progress.sit_down_to(laid.plan()) }
+    if play.occasion is :private(laid) { own_tables.sit_down_to(laid.plan()) }
     await Window.wait_for(["pagehide"])
     await Window.wait_for(["pageshow"])
   }
@@ -67,8 +68,8 @@ task save_result {
   run while play.phase == :over
 
   match play.occasion {
-    :in_season(number) => progress.record(number, play.stars)
+    :in_season(number) => season_stars.record(number, play.stars)
     :pot_luck(_) => {}
-    :private(laid) => progress.record_own(laid.plan(), play.stars)
+    :private(laid) => own_tables.record(laid.plan(), play.stars)
   }
 }

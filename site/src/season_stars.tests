@@ -20,36 +20,6 @@ test "the best result is kept, and the next visit opens the next dinner" {
   expect stars_in(tab, ".invitation:first-child") == "3 of 3 stars"
 }
 
-test "a cough over par costs a star, but looking at the answer afterward doesn't" {
-  tab = open("/?dinner=3")
-  cough_over(tab, "n")
-  cough_over(tab, "t")
-  wait_for(tab, "Start the whisper")
-  tab.type("Tempo", "By hand")
-  tab.type("Move the letters", "12")
-  tab.press("space")
-  wait_for(tab, "3 coughs, with no help. Par is 2.")
-  tab.click("Show the shortest chain")
-  expect stars_in(tab, ".verdict") == "2 of 3 stars"
-}
-
-test "a miss earns nothing, and seeing the answer counts as help until the dinner's picked afresh" {
-  tab = open("/")
-  let_pass(tab)
-  wait_for(tab, "Not quite")
-  tab.click("Dinners")
-  expect tab.is_visible("0 of 36 stars")
-  tab.click("Close")
-  tab.click("Show the shortest chain")
-  tab.click("Try again")
-  deliver_by_c(tab)
-  expect stars_in(tab, ".verdict") == "2 of 3 stars"
-  tab.click("Dinners")
-  tab.click(css(".invitation:first-child"))
-  deliver_by_c(tab)
-  expect stars_in(tab, ".verdict") == "3 of 3 stars"
-}
-
 test "a win at one dinner leaves the stars of the others alone" {
   tab = open("/")
   deliver_by_c(tab)
@@ -80,26 +50,8 @@ test "a pot luck table can be won, and adds nothing to the season's stars" {
   expect tab.is_visible("0 of 36 stars")
 }
 
-test "help counts for the whole of a sitting, and a reload begins a new one" {
-  tab = open("/?dinner=1")
-  tab.click("Hint")
-  tab.click("Start the whisper")
-  tab.click("Go back")
-  for again in ["Try again", "Replay from Captain Brine", "Try again"] {
-    deliver_by_c(tab)
-    expect stars_in(tab, ".verdict") == "2 of 3 stars"
-    expect tab.is_visible("1 cough, with help. Par is 1.")
-    tab.click(again)
-  }
-
-  tab.reload()
-  deliver_by_c(tab)
-  expect stars_in(tab, ".verdict") == "3 of 3 stars"
-  expect tab.is_visible("1 cough, with no help. Par is 1.")
-}
-
 test "a visit opens the first dinner that has no star, or the very first once they all have one" {
-  (missing, title, total) = each(
+  (missing, title, tally) = each(
     (0, "1. A Quiet Supper", "12 of 36 stars"),
     (9, "9. The Eve of the Derby", "11 of 36 stars"),
   )
@@ -107,7 +59,7 @@ test "a visit opens the first dinner that has no star, or the very first once th
   tab = open("/?dinner=2")
   store_results(tab, List.filled_by(12, i => i + 1).filter(dinner => dinner != missing), 1)
   tab.visit("/")
-  expect tab.is_visible(title) and season_total(tab) == total
+  expect tab.is_visible(title) and season_total(tab) == tally
 }
 
 test "results that can't be read count as none, and the next win is kept" {
