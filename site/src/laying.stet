@@ -1,6 +1,6 @@
 // The dialog in which the player lays a table of their own.
-import worker
 import widgets/dialog
+import ./background { Question, answer_to }
 import ./draft { Draft }
 import ./menus
 import ./party { Party }
@@ -10,29 +10,19 @@ import ./sitting
 
 type Verdict = laid(PrivateDinner) | refused(Fault)
 
-fn judge(plan: Plan) -> Verdict {
-  :laid(PrivateDinner(plan) catch fault { return :refused(fault) })
+data PlanQuestion { plan: Plan }
+
+PlanQuestion is Question {
+  fn answer(self) -> Verdict {
+    :laid(PrivateDinner(@plan) catch fault { return :refused(fault) })
+  }
 }
 
 pub view Laying(start: Draft, on.close) {
   var draft = start
-  live plan = @draft.plan()
-
-  // The answer is kept with its question, so that it's never shown for another.
-  var judged: (Plan, Verdict)? = none
-  live verdict = if @judged is some((asked, answer)) and asked == @plan {
-    some(answer)
-  } else {
-    none
-  }
-
-  task find_par {
-    restart on @plan
-
-    asked = copy (@plan else return)
-    answer = await worker.run(() => judge(asked)) else judge(asked)
-    @judged = (asked, answer)
-  }
+  live question = @draft.plan().map(plan => PlanQuestion { plan })
+  live judged = answer_to(@question)
+  live verdict = @judged.value
 
   fn sit_down() {
     some(:laid(laid)) = @verdict else return
@@ -124,28 +114,17 @@ view Target(edit draft: Draft) {
 
 // A menu's own choice is blank here, so that its words stay put while the arrow keys go through
 // them.
-data Question { party: Party, others: menus.Choices, word: Int }
+data MenuQuestion { party: Party, others: menus.Choices, word: Int }
 
-fn Question.offers(self) -> List<Text> { menus.offers(@party, @others, @word) }
+MenuQuestion is Question {
+  fn answer(self) -> List<Text> { menus.offers(@party, @others, @word) }
+}
 
 view Menu(party: Party, chosen: [Text?], word: Int, on.choose: Text?) {
   live others = List.filled_by(chosen.size, i => if i == word { none } else { chosen[i] })
-  live question = Question { party, others: @others, word }
-  var found: (Question, List<Text>)? = none
-  live offered = if @found is some((asked, words)) and asked == @question {
-    some(words)
-  } else {
-    none
-  }
-
-  // Another thread does the search, so that typing stays smooth.
-  task find_offers {
-    restart on @question
-
-    asked = copy @question
-    words = await worker.run(() => asked.offers()) else asked.offers()
-    @found = (asked, words)
-  }
+  live question = MenuQuestion { party, others: @others, word }
+  live found = answer_to(@question)
+  live offered = @found.value
 
   <label class="menu">
     <small aria-hidden="true">{party.opening[word]}</small>
