@@ -28,7 +28,7 @@ h3 { font-size: 1rem }
 .chosen { background: var(--claret); color: white }
 .outranked { text-decoration: line-through }
 
-/* Here the cards are below the table, so the one that's needed now goes to the top. */
-@media (width < 56rem), (34rem <= width < 62rem) and (height < 30rem) {
+/* Below the game they aren't scrolled to, so the one that's needed now goes to the top. */
+@container cards-below (width > 0) {
   .past { order: 1 }
 }

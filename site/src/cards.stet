@@ -6,18 +6,16 @@ import ./scene/costumes
 import ./scene/figure { Cameo }
 import ./sharing { Sharing }
 import ./standings { Standing }
-
-// Upright or on its side, as app.css has them.
-pub const phone = "(width < 56rem), (34rem <= width < 62rem) and (height < 30rem)"
+import ./viewport
 
 pub view Cards() {
   task follow_whisper {
     run while play.round.listener() is not none
     restart on play.seat
 
-    // On a phone the cards are below the picture, which mustn't be scrolled away.
+    // Scrolling to a card that's below the game would take the game out of sight.
     await next_draw()
-    if not Window.matches_media(phone) { Window.scroll_into_view("current-card") }
+    if not viewport.are_cards_below() { Window.scroll_into_view("current-card") }
   }
 
   <header>

@@ -97,7 +97,7 @@ view Replay(seat: Int, name: Str) {
       play.rewind_to(seat)
       controls.refocus()
 
-      // On a phone the chain is below the game, which has been scrolled away.
+      // If the chain is below the game, that has been scrolled away.
       Window.scroll_into_view("goal")
     }
   >

@@ -19,3 +19,14 @@ input { width: min(100%, 30rem); margin-inline: auto }
 @media (width < 40rem) {
   .main { width: 100% }
 }
+
+@container low (width > 0) {
+  .main { height: 2.75rem }
+}
+
+@container sideways (width > 0) {
+  input { grid-area: slider; width: calc(100% - 1rem); height: 2.75rem }
+  .controls { grid-area: controls; gap: 0.35rem; padding-inline: 0.5rem }
+  .controls button { flex: auto; min-height: 2.75rem }
+  .main { width: 100% }
+}

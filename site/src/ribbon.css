@@ -1,5 +1,6 @@
 .ribbon {
-  --tile: min(2.5rem, 96cqw / var(--places));
+  --largest-tile: 2.5rem;
+  --tile: min(var(--largest-tile), 96cqw / var(--places));
   display: flex;
   gap: calc(var(--tile) * 0.55);
   justify-content: center;
@@ -27,6 +28,14 @@
 .filled { background: #ffd9cf; color: var(--claret) }
 .hinted { outline: 3px solid #ff8a7a; outline-offset: -1px }
 .wanted { align-self: end; color: var(--gold); font-size: 0.85em; line-height: 1 }
+
+@container low (width > 0) {
+  .ribbon { --largest-tile: 6svh }
+}
+
+@container sideways (width > 0) {
+  .ribbon { --largest-tile: 1.75rem; grid-area: ribbon; padding-block: 0.55rem 0.2rem }
+}
 
 @media (prefers-reduced-motion: no-preference) {
   .filled { animation: flip 0.35s ease-out }

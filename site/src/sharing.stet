@@ -1,11 +1,11 @@
 // The buttons that change a private dinner, and send it to a friend.
 import browser
 import icons { Icon }
-import ./cards
 import ./controls
 import ./play
 import ./private_dinner { PrivateDinner }
 import ./toolbar
+import ./viewport
 
 // A test can't make the browser refuse to copy, so it puts a provider of its own here.
 pub port Copier {
@@ -40,8 +40,8 @@ view Buttons(laid: PrivateDinner) {
     if await Copier.put(link) is :copied {
       @copying = :copied
 
-      // On a phone that would scroll away from these buttons.
-      if not Window.matches_media(cards.phone) { controls.refocus() }
+      // These buttons are with the cards. From below the game, this would scroll away from them.
+      if not viewport.are_cards_below() { controls.refocus() }
     } else {
       @copying = :refused(link)
     }

@@ -1,6 +1,11 @@
 // Keeps the game in sight in a window that's too small for the whole page.
 import ./address
 
+// This is the query by which app.css puts the cards below the game.
+const cards_below = "(width < 56rem), (width < 62rem) and (height < 30rem)"
+
+pub fn are_cards_below() -> Bool { Window.matches_media(cards_below) }
+
 var should_show_game = false
 
 // Scrolls back to the game. The button that asks for this may be gone by the time that it's done,

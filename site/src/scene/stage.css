@@ -11,6 +11,11 @@ text { fill: var(--ink); font-weight: 700; text-anchor: middle; text-transform: 
 .ahem path { stroke: var(--paper); stroke-width: 3; stroke-linejoin: round }
 .bubble { fill: var(--paper); font-size: 31px; transform-origin: -180px 96px }
 
+/* The picture is at its smallest here, and its writing shrinks with it. */
+@container low (width > 0) {
+  .you { font-size: 28px }
+}
+
 @media (prefers-reduced-motion: no-preference) {
   .ahem, .bubble { animation: pop 0.25s cubic-bezier(0.3, 1.6, 0.6, 1) }
 }
