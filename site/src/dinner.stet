@@ -1,4 +1,5 @@
 // A puzzle: a party, and the phrase that should get back to its host.
+import ./in_play
 import ./party { Coughs, Party }
 import ./phrase { Phrase }
 import ./routes
@@ -65,8 +66,8 @@ pub fn Dinner.cards(self) -> List<List<Text>> {
   claim result.size == @party.guests.size
   claim every seat, words in result { is_card_for(words, @party, seat) }
 
-  in_play = routes.words_in_play(@party)
-  List.filled_by(in_play.size, seat => card(@party.guests[seat].interests(), copy in_play[seat]))
+  needed = in_play.words_by_seat(@party)
+  List.filled_by(needed.size, seat => card(@party.guests[seat].interests(), copy needed[seat]))
 }
 
 fn card(interests: [Text], take shown: Set<Text>) -> List<Text> {

@@ -35,12 +35,6 @@ test "the search agrees with trying every pair of coughs" {
   }
 }
 
-test "the words in play include those that are always outranked" {
-  party = Party { opening: parse("the bell"), guests: [:banker] }
-  expect words_in_play(party) == [Set.of(parse("sell bill bull"))]
-  expect mishearings(party, 0, party.opening).keys().map(spell) == ["the sell", "the bill"]
-}
-
 test "there's no route to a target of another shape" {
   target = parse(each("", "do have a", "do have a goat too", "do have a goats", "do havea goat"))
   expect shortest(seat_party(), [], target) is none
