@@ -13,8 +13,9 @@ LIMIT = 5.0
 # This is loose enough for a busy machine, and still catches a search on the page's own thread.
 LONGEST_STALL = 1.0
 
-# After the ticket's case come the slowest seatings and words that a hill-climbing search could find.
-# Dame Aria sits late at those, so that almost any word could still be put right.
+# The first has six guests, and changes all five of its words. The others are the slowest seatings
+# and words that a hill-climbing search could find. Dame Aria sits late at those, so that almost any
+# word could still be put right.
 TABLES = [
     ("bat bet big boa hog", "aria,lancet,sterling,roux,atlas,zora", "bar owl buy bee ham"),
     ("bat bat bat bat cat", "sterling,lancet,roux,brine,aria,zora", "bat bat bat bat bat"),
@@ -22,7 +23,8 @@ TABLES = [
 ]
 
 # These have room for one more, and come with a cough or None for each guest that wins. The first is
-# the ticket's case, and the second is the slowest for a newcomer that the search could find.
+# the large table above without its last guest, and the second is the slowest for a newcomer that the
+# search could find.
 TABLES_OF_FIVE = [
     ("bat bet big boa hog", "aria,lancet,sterling,roux,atlas", "bar bet big boa hog",
      [2, None, None, None, None]),

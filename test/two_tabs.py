@@ -9,7 +9,7 @@ import chromium
 
 ROUNDS = int(sys.argv[1]) if len(sys.argv) > 1 else 3
 
-# The ticket allows two seconds, and the page takes some of that to load.
+# Both tabs should agree within two seconds of opening, and the page takes some of that to load.
 TIME_TO_MEND = 1.0
 
 
