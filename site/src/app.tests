@@ -18,6 +18,18 @@ test "a cough over the C turns a coat into a boat, with the sound on" {
   wait_for_bubble(tab, "take my boat!")
 }
 
+test "the first dinner is won as README.md says" {
+  tab = open("/?dinner=1")
+  tab.type("Tempo", "By hand")
+  tab.click("Start the whisper")
+  for _ in 0..8 { tab.press("right") }
+  expect in_flight(tab) == "c"
+  tab.press("space")
+  for text in ["?oat", "boat"] { wait_for_bubble(tab, text) }
+  butler.wait_for(tab, "Delivered!")
+  expect butler.stars_in(tab, ".verdict") == "3 of 3 stars"
+}
+
 test "the letters fly one at a time, in order, and arrive unchanged without a cough" {
   tab = open("/")
   tab.click("Start the whisper")
