@@ -1,4 +1,4 @@
-import test_tabs { BrowserTab, css }
+import test_tabs
 import ./helpers/butler { cough_over, deliver_by_c, let_pass, open, stars_in, wait_for }
 import ./helpers/saves { save_warning, season_total, store_results }
 
