@@ -66,7 +66,7 @@ pub fn Dinner.cards(self) -> List<List<Text>> {
   claim result.size == @party.guests.size
   claim every seat, words in result { is_card_for(words, @party, seat) }
 
-  needed = in_play.words_by_seat(@party)
+  needed = in_play.words_in_play(@party)
   List.filled_by(needed.size, seat => card(@party.guests[seat].interests(), copy needed[seat]))
 }
 

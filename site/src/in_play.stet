@@ -16,23 +16,23 @@ spec fn has_words_in_play(words: Set<Text>, party: Party, seat: Int) -> Bool {
 }
 
 // For each guest, their words that fit some hole that could reach them, however the player coughs.
-pub fn words_by_seat(party: Party) -> List<Set<Text>> {
+pub fn words_in_play(party: Party) -> List<Set<Text>> {
   claim result.size == party.guests.size
   claim every seat, words in result { has_words_in_play(words, party, seat) }
 
   forms = List.filled_by(party.opening.size, word => drift.forms(party, word))
-  var found = List<Set<Text>>()
+  var in_play = List<Set<Text>>()
   for seat, guest in party.guests {
-    invariant found.size == seat
-    invariant every earlier, words in found { has_words_in_play(words, party, earlier) }
+    invariant in_play.size == seat
+    invariant every earlier, words in in_play { has_words_in_play(words, party, earlier) }
 
     said = forms.flat_map(by_seat => by_seat[seat].keys())
     holed = holed_words(party, seat, said)
     proof holes_are_all_found(holed, said, party, seat)
-    found.push(Set.of(guest.interests().filter(word => holed.any(heard => fits(word, heard)))))
+    in_play.push(Set.of(guest.interests().filter(word => holed.any(heard => fits(word, heard)))))
   }
 
-  found
+  in_play
 }
 
 // Each way in which the guest in `seat` can hear one of these words with a hole in it.
